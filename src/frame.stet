@@ -1,0 +1,35 @@
+// One picture from the overhead camera, and the line of text that it arrives as.
+import ./grid { Grid, Side }
+
+// The depths are in millimeters from the camera, in row order. 0 means that there was no reading.
+pub data Frame { grid: Grid, depths: List<u16> } where depths.size == grid.width * grid.height
+
+pub type Rejection = unreadable | wrong_size
+
+fn parse_side(digits: [u8]) -> Side? { Side.of(try digits.parse_digits(10)) }
+
+fn parse_grid(word: [u8]) -> Grid? {
+  (width, height) = word.cut('x')
+  Grid { width: try parse_side(width), height: try parse_side(try height) }
+}
+
+fn parse_depth(digits: [u8]) -> u16? { u16.of(try digits.parse_digits(10)) }
+
+// Reads a line such as "2x1 3000 1300\n", which has to be a frame of exactly this grid. Without its
+// line end it was cut off, perhaps in the middle of its last depth.
+pub fn Frame.parse(line: [u8], grid: Grid) -> Frame {
+  claim if succeeds { result.grid == grid }
+
+  var words = (line.strip_suffix("\n") else fail Rejection.unreadable).words()
+  size = words.next() else fail Rejection.unreadable
+  stated_grid = parse_grid(size) else fail Rejection.unreadable
+  if stated_grid != grid { fail Rejection.wrong_size }
+
+  var depths = List<u16>()
+  while words.next() is some(word) {
+    depths.push(parse_depth(word) else fail Rejection.unreadable)
+  }
+
+  if depths.size != grid.cell_count() { fail Rejection.wrong_size }
+  Frame { grid, depths }
+}
