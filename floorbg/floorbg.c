@@ -1,0 +1,206 @@
+#include "floorbg.h"
+
+#include <stdlib.h>
+
+#define MAX_NUMBER 65535UL
+#define NO_READING 0
+
+struct floorbg_model {
+  unsigned short width, height, tolerance;
+  unsigned short *background; /* Each cell's depth, or NO_READING if it couldn't be learned. */
+};
+
+/* The scans that have been read so far. Their depths follow one another in a single array. */
+typedef struct {
+  unsigned short width, height;
+  size_t count;
+  unsigned short *depths;
+  size_t used, capacity;
+} scan_list;
+
+/* A file, with the character that comes next in it. */
+typedef struct {
+  FILE *file;
+  int next;
+} reader;
+
+const char *floorbg_message(floorbg_status status) {
+  switch (status) {
+    case FLOORBG_OK: return "no error";
+    case FLOORBG_NO_MEMORY: return "out of memory";
+    case FLOORBG_READ_FAILED: return "the file can't be read";
+    case FLOORBG_NO_SCANS: return "the file has no scans";
+    case FLOORBG_BAD_SIZE: return "expected a size such as 640x480, with sides from 1 to 65535";
+    case FLOORBG_BAD_DEPTH: return "expected a depth from 0 to 65535";
+    case FLOORBG_WRONG_COUNT: return "expected one depth for each cell";
+    case FLOORBG_CUT_OFF: return "the line has no end, so the file may have been cut off";
+    case FLOORBG_WRONG_SIZE: return "the size isn't the same as the first scan's";
+  }
+  return "unknown status";
+}
+
+/* Reading the saved file */
+
+static void advance(reader *in) { in->next = getc(in->file); }
+
+static int is_digit(int c) { return c >= '0' && c <= '9'; }
+
+static int is_blank(int c) { return c == ' ' || c == '\t' || c == '\r'; }
+
+static int ends_word(int c) { return is_blank(c) || c == '\n' || c == EOF; }
+
+static void skip_blanks(reader *in) {
+  while (is_blank(in->next)) advance(in);
+}
+
+/* Returns 0 unless a number from 0 to MAX_NUMBER comes next. */
+static int read_number(reader *in, unsigned short *number) {
+  unsigned long value = 0;
+
+  if (!is_digit(in->next)) return 0;
+  for (; is_digit(in->next); advance(in)) {
+    value = value * 10 + (unsigned long)(in->next - '0');
+    if (value > MAX_NUMBER) return 0;
+  }
+  *number = (unsigned short)value;
+  return 1;
+}
+
+static int read_size(reader *in, unsigned short *width, unsigned short *height) {
+  if (!read_number(in, width) || in->next != 'x') return 0;
+  advance(in);
+  return read_number(in, height) && ends_word(in->next) && *width > 0 && *height > 0;
+}
+
+/* The array grows as depths arrive, so a damaged size can't make it ask for gigabytes. */
+static int push_depth(scan_list *scans, unsigned short depth) {
+  if (scans->used == scans->capacity) {
+    size_t capacity = scans->capacity ? scans->capacity * 2 : 1024;
+    unsigned short *depths;
+
+    if (scans->capacity > (size_t)-1 / 2 / sizeof *depths) return 0;
+    depths = realloc(scans->depths, capacity * sizeof *depths);
+    if (!depths) return 0;
+    scans->depths = depths;
+    scans->capacity = capacity;
+  }
+  scans->depths[scans->used++] = depth;
+  return 1;
+}
+
+static floorbg_status read_scan(reader *in, scan_list *scans) {
+  unsigned short width, height, depth;
+  size_t start = scans->used;
+
+  skip_blanks(in);
+  if (!read_size(in, &width, &height)) return FLOORBG_BAD_SIZE;
+  if (scans->count > 0 && (width != scans->width || height != scans->height)) {
+    return FLOORBG_WRONG_SIZE;
+  }
+
+  for (skip_blanks(in); in->next != '\n'; skip_blanks(in)) {
+    if (in->next == EOF) return FLOORBG_CUT_OFF;
+    if (!read_number(in, &depth) || !ends_word(in->next)) return FLOORBG_BAD_DEPTH;
+    if (!push_depth(scans, depth)) return FLOORBG_NO_MEMORY;
+  }
+  if (scans->used - start != (size_t)width * height) return FLOORBG_WRONG_COUNT;
+
+  advance(in);
+  scans->width = width;
+  scans->height = height;
+  scans->count++;
+  return FLOORBG_OK;
+}
+
+static floorbg_status read_scans(FILE *file, scan_list *scans, unsigned long *line) {
+  floorbg_status status = FLOORBG_OK;
+  reader in;
+
+  in.file = file;
+  advance(&in);
+  while (status == FLOORBG_OK && in.next != EOF) status = read_scan(&in, scans);
+
+  /* A failed read looks like the end of the file, so this comes first. */
+  if (ferror(file)) return FLOORBG_READ_FAILED;
+  if (status != FLOORBG_OK) {
+    *line = (unsigned long)scans->count + 1;
+    return status;
+  }
+  return scans->count > 0 ? FLOORBG_OK : FLOORBG_NO_SCANS;
+}
+
+/* Learning */
+
+static int is_same_depth(unsigned short a, unsigned short b, unsigned short tolerance) {
+  return a != NO_READING && b != NO_READING && (a > b ? a - b : b - a) <= tolerance;
+}
+
+static int order_depths(const void *left, const void *right) {
+  unsigned short a = *(const unsigned short *)left, b = *(const unsigned short *)right;
+
+  return (a > b) - (a < b);
+}
+
+/* A cell's background is the median of its readings, provided that most of them agree with it. So
+ * someone who walked through a few of the scans doesn't become part of the floor, as they would
+ * with a mean or a range. This sorts `readings`. */
+static unsigned short learn_cell(unsigned short *readings, size_t count, unsigned short tolerance) {
+  size_t scan, agreeing = 0;
+  unsigned short median;
+
+  qsort(readings, count, sizeof *readings, order_depths);
+  median = readings[count / 2];
+  for (scan = 0; scan < count; scan++) {
+    if (is_same_depth(readings[scan], median, tolerance)) agreeing++;
+  }
+  return agreeing > count / 2 ? median : NO_READING;
+}
+
+static floorbg_status learn(const scan_list *scans, unsigned short tolerance,
+                            floorbg_model **learned) {
+  size_t cells = (size_t)scans->width * scans->height, cell, scan;
+  floorbg_model *model = malloc(sizeof *model);
+  unsigned short *background = malloc(cells * sizeof *background);
+  unsigned short *readings = malloc(scans->count * sizeof *readings);
+
+  if (!model || !background || !readings) {
+    free(model);
+    free(background);
+    free(readings);
+    return FLOORBG_NO_MEMORY;
+  }
+
+  for (cell = 0; cell < cells; cell++) {
+    for (scan = 0; scan < scans->count; scan++) readings[scan] = scans->depths[scan * cells + cell];
+    background[cell] = learn_cell(readings, scans->count, tolerance);
+  }
+  free(readings);
+
+  model->width = scans->width;
+  model->height = scans->height;
+  model->tolerance = tolerance;
+  model->background = background;
+  *learned = model;
+  return FLOORBG_OK;
+}
+
+floorbg_status floorbg_load(FILE *file, unsigned short tolerance, floorbg_model **model,
+                            unsigned long *line) {
+  scan_list scans = {0, 0, 0, NULL, 0, 0};
+  floorbg_status status;
+
+  *line = 0;
+  status = read_scans(file, &scans, line);
+  if (status == FLOORBG_OK) status = learn(&scans, tolerance, model);
+  free(scans.depths);
+  return status;
+}
+
+void floorbg_free(floorbg_model *model) {
+  if (model) free(model->background);
+  free(model);
+}
+
+unsigned short floorbg_width(const floorbg_model *model) { return model->width; }
+
+unsigned short floorbg_height(const floorbg_model *model) { return model->height; }

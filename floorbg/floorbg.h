@@ -1,0 +1,42 @@
+/* floorbg: learns a floor's static background from depth scans, and marks what differs from it.
+ *
+ * Depths are in millimeters from the camera, in row order, and 0 means that there was no reading.
+ * This is ANSI C with no global state. A model never changes once it's loaded, so several threads
+ * may use it at once.
+ */
+#ifndef FLOORBG_H
+#define FLOORBG_H
+
+#include <stddef.h>
+#include <stdio.h>
+
+typedef struct floorbg_model floorbg_model;
+
+typedef enum {
+  FLOORBG_OK,
+  FLOORBG_NO_MEMORY,
+  FLOORBG_READ_FAILED,
+  FLOORBG_NO_SCANS,
+  FLOORBG_BAD_SIZE,
+  FLOORBG_BAD_DEPTH,
+  FLOORBG_WRONG_COUNT,
+  FLOORBG_CUT_OFF,
+  FLOORBG_WRONG_SIZE
+} floorbg_status;
+
+const char *floorbg_message(floorbg_status status);
+
+/* Learns the background from a file of scans of the empty floor, with one on each line, as in
+ * "2x1 3000 1200". Two depths count as the same if they're no more than `tolerance` apart.
+ *
+ * On success, sets *model, which the caller frees with floorbg_free. On failure, sets *line to the
+ * line at fault, or to 0 if no line is. */
+floorbg_status floorbg_load(FILE *file, unsigned short tolerance, floorbg_model **model,
+                            unsigned long *line);
+
+void floorbg_free(floorbg_model *model);
+
+unsigned short floorbg_width(const floorbg_model *model);
+unsigned short floorbg_height(const floorbg_model *model);
+
+#endif

@@ -1,0 +1,29 @@
+// Connects background.stet to the floorbg library.
+// files: floorbg
+// cc: -Ifloorbg floorbg/floorbg.c
+#include <errno.h>
+#include <stdio.h>
+#include <string.h>
+#include "floorbg.h"
+#include "stet.h"
+
+static StetOutcome background_Model_load(Text path, uint16_t tolerance, StetOutcome ok(Model *result)) {
+  FILE *file = fopen(path.data, "rb");
+  if (!file) return stet_fail("%s", strerror(errno));
+
+  floorbg_model *model;
+  unsigned long line;
+  floorbg_status status = floorbg_load(file, tolerance, &model, &line);
+  fclose(file);
+
+  if (status == FLOORBG_OK) return ok((Model *)model);
+  if (line == 0) return stet_fail("%s", floorbg_message(status));
+  return stet_fail("line %lu: %s", line, floorbg_message(status));
+}
+
+static Grid background_Model_grid(Model *self) {
+  const floorbg_model *model = (floorbg_model *)self;
+  return (Grid){.width = floorbg_width(model), .height = floorbg_height(model)};
+}
+
+static void background_free_Model(Model *self) { floorbg_free((floorbg_model *)self); }
