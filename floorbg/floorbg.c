@@ -1,6 +1,7 @@
 #include "floorbg.h"
 
 #include <stdlib.h>
+#include <string.h>
 
 #define MAX_NUMBER 65535UL
 #define NO_READING 0
@@ -204,3 +205,25 @@ void floorbg_free(floorbg_model *model) {
 unsigned short floorbg_width(const floorbg_model *model) { return model->width; }
 
 unsigned short floorbg_height(const floorbg_model *model) { return model->height; }
+
+/* Comparing */
+
+size_t floorbg_mask_size(const floorbg_model *model) {
+  return ((size_t)model->width * model->height + 7) / 8;
+}
+
+floorbg_status floorbg_compare(const floorbg_model *model, unsigned short width,
+                               unsigned short height, const unsigned short *depths,
+                               unsigned char *mask) {
+  size_t cells = (size_t)width * height, cell;
+
+  if (width != model->width || height != model->height) return FLOORBG_WRONG_SIZE;
+
+  memset(mask, 0, floorbg_mask_size(model));
+  for (cell = 0; cell < cells; cell++) {
+    if (!is_same_depth(depths[cell], model->background[cell], model->tolerance)) {
+      mask[cell / 8] |= (unsigned char)(0x80 >> cell % 8);
+    }
+  }
+  return FLOORBG_OK;
+}

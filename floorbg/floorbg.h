@@ -39,4 +39,17 @@ void floorbg_free(floorbg_model *model);
 unsigned short floorbg_width(const floorbg_model *model);
 unsigned short floorbg_height(const floorbg_model *model);
 
+/* The number of bytes in a mask for this model's grid. */
+size_t floorbg_mask_size(const floorbg_model *model);
+
+/* Compares a frame of width * height depths with the background, and fills `mask`, which has room
+ * for floorbg_mask_size bytes. Each cell has one bit, in row order from the top bit of the first
+ * byte, and unused trailing bits are 0. A cell's bit is 1 if its depth differs from the background,
+ * if it has no reading, or if its background couldn't be learned.
+ *
+ * Returns FLOORBG_WRONG_SIZE, and leaves `mask` alone, if the frame's size isn't the model's. */
+floorbg_status floorbg_compare(const floorbg_model *model, unsigned short width,
+                               unsigned short height, const unsigned short *depths,
+                               unsigned char *mask);
+
 #endif

@@ -26,4 +26,16 @@ static Grid background_Model_grid(Model *self) {
   return (Grid){.width = floorbg_width(model), .height = floorbg_height(model)};
 }
 
+// A Frame's type guarantees that its sides fit in 16 bits, and that it has a depth for each cell.
+static StetOutcome background_Model_compare(Model *self, Frame frame, StetOutcome ok(Bytes result)) {
+  const floorbg_model *model = (floorbg_model *)self;
+  size_t size = floorbg_mask_size(model);
+  uint8_t *mask = stet_allocate(size);
+
+  floorbg_status status =
+      floorbg_compare(model, frame.grid.width, frame.grid.height, frame.depths.data, mask);
+  if (status != FLOORBG_OK) return fail_with_WrongSize((WrongSize){});
+  return ok((Bytes){.data = mask, .size = size});
+}
+
 static void background_free_Model(Model *self) { floorbg_free((floorbg_model *)self); }

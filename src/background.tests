@@ -26,3 +26,59 @@ test "a file that was cut off in its last depth is refused" {
   expect Model.load(grants.readable("testdata/cut_off.txt"), 50) fails glue.LibraryError(error)
     and error.message == message
 }
+
+const aisle = Grid { width: 4, height: 3 }
+
+// The median of each cell's three readings. Someone stood in cell 5 during the second scan.
+const aisle_background: [u16] = [
+  1000, 1000, 1000, 1000,
+  3000, 2994, 3000, 3000,
+  3000, 3000, 3000, 2400,
+]
+
+fn aisle_with(cell: Int, depth: u16) -> Frame {
+  var depths = copy aisle_background
+  depths[cell] = depth
+  Frame { grid: aisle, depths }
+}
+
+test "racks and pallets are background, and a person isn't" {
+  model = load_aisle()
+  expect model.compare(Frame { grid: aisle, depths: aisle_background }) == :ok([0, 0])
+  expect model.compare(aisle_with(6, 1250)) == :ok([0b0000_0010, 0])
+  expect model.compare(aisle_with(11, 1250)) == :ok([0, 0b0001_0000])
+}
+
+test "someone who was in one of the scans is still seen in the same place" {
+  expect load_aisle().compare(aisle_with(5, each(1300, 2000, 2433))) == :ok([0b0000_0100, 0])
+}
+
+test "a depth may be off by the tolerance in either direction, and no more" {
+  model = load_aisle()
+  expect model.compare(aisle_with(0, each(950, 1050))) == :ok([0, 0])
+  expect model.compare(aisle_with(0, each(949, 1051))) == :ok([0x80, 0])
+}
+
+test "a cell with no reading is occupied, however wide the tolerance is" {
+  expect load_aisle(65_535).compare(aisle_with(0, 0)) == :ok([0x80, 0])
+}
+
+test "a cell whose scans disagree is always occupied" {
+  expect load_aisle(0).compare(Frame { grid: aisle, depths: aisle_background }) == :ok([0xff, 0xf0])
+}
+
+test "the library refuses a frame of another size" {
+  grid =
+    each(Grid { width: 3, height: 4 }, Grid { width: 4, height: 2 }, Grid { width: 9, height: 3 })
+  frame = Frame { grid, depths: List.filled(grid.cell_count(), u16(3000)) }
+  expect load_aisle().compare(frame) == :failed(WrongSize {})
+}
+
+test "exactly the cells that moved too far are marked" (offsets: [i8; 12]) {
+  depths = List.filled_by(12, cell => u16(Int(aisle_background[cell]) + offsets[cell]))
+  :ok(bytes) = load_aisle().compare(Frame { grid: aisle, depths }) else panic("there was no mask")
+
+  bits = bytes.map(byte => byte.to_radix(2, 8)).join("")
+  expected = offsets.map(offset => if Int(offset).abs() > 50 { "1" } else { "0" }).join("")
+  expect bits == "{expected}0000"
+}
