@@ -1,0 +1,35 @@
+// Decides what to publish for each frame. Only an answer from the library can free a cell.
+import ./background { Model }
+import ./frame { Frame }
+import ./grid { Grid }
+import ./mask { Mask }
+import ./report { Fault, Report }
+
+pub type Bridge { model: Model, pub readonly grid: Grid }
+
+pub fn Bridge.new(take model: Model) -> Bridge {
+  grid = model.grid()
+  Bridge { model, grid }
+}
+
+fn Bridge.ask_library(self, frame: Frame) -> Mask {
+  match @model.compare(frame) {
+    :ok(bytes) => Mask.of(@grid, bytes) else fail Fault.bad_answer
+    :failed(_) => fail Fault.wrong_size
+    :malformed => fail Fault.bad_answer
+    :timed_out | :canceled => fail Fault.late
+  }
+}
+
+// Takes one line of input, with its line end.
+pub fn Bridge.assess(self, line: [u8]) -> Report {
+  frame = Frame.parse(line, @grid) catch rejection {
+    return match rejection {
+      :unreadable => Report.failed(:unreadable, @grid)
+      :wrong_size => Report.failed(:wrong_size, @grid)
+    }
+  }
+
+  mask = @ask_library(frame) catch fault { return Report.failed(fault, @grid) }
+  Report.answered(mask)
+}

@@ -1,0 +1,43 @@
+// These tests use the real library, except where `answer_next` stands in for one call.
+import grants
+import ./background { Background, WrongSize }
+
+const empty_aisle = "4x3 1000 1000 1000 1000 3000 3000 3000 3000 3000 3000 3000 2400\n"
+const person_in_aisle = "4x3 1000 1000 1000 1000 3000 3000 1250 3000 3000 3000 3000 2400\n"
+
+fn aisle_bridge() -> Bridge {
+  Bridge(Model.load(grants.readable("testdata/aisle.txt"), 50))
+}
+
+fn Bridge.line_for(self, frame: Str) -> Text { @assess(frame).line(1) }
+
+test "each frame gets its own answer" {
+  bridge = aisle_bridge()
+  expect bridge.line_for(empty_aisle) == "1 ok 4x3 0000\n"
+  expect bridge.line_for(person_in_aisle) == "1 ok 4x3 0200\n"
+  expect bridge.line_for(empty_aisle) == "1 ok 4x3 0000\n"
+}
+
+test "a rejected frame never reaches the library, and every cell is occupied" {
+  bridge = aisle_bridge()
+  expect bridge.line_for(empty_aisle.replace("4x3", "3x4")) == "1 wrong-size 4x3 fff0\n"
+  expect bridge.line_for("4x3 1000 1000\n") == "1 wrong-size 4x3 fff0\n"
+  expect bridge.line_for("static\n") == "1 unreadable 4x3 fff0\n"
+  expect Background.compare never called
+}
+
+test "without a good answer, every cell is occupied, for that frame alone" {
+  (answer, status): (Background.compare, Str) = each(
+    (:timed_out, "late"),
+    (:canceled, "late"),
+    (:malformed, "bad-answer"),
+    (:ok([0, 1]), "bad-answer"),
+    (:failed(WrongSize {}), "wrong-size"),
+  )
+
+  bridge = aisle_bridge()
+  expect bridge.line_for(empty_aisle) == "1 ok 4x3 0000\n"
+  Background.compare.answer_next(answer)
+  expect bridge.line_for(empty_aisle) == "1 {status} 4x3 fff0\n"
+  expect bridge.line_for(person_in_aisle) == "1 ok 4x3 0200\n"
+}
