@@ -1,4 +1,5 @@
 // Decides what to publish for each frame. Only an answer from the library can free a cell.
+import tasks
 import ./background { Model }
 import ./frame { Frame }
 import ./grid { Grid }
@@ -13,7 +14,11 @@ pub fn Bridge.new(take model: Model) -> Bridge {
 }
 
 fn Bridge.ask_library(self, frame: Frame) -> Mask {
-  match @model.compare(frame) {
+  // A crash, a failed rebuild and a mask of the wrong size are all panics, which end only this
+  // task.
+  answer = tasks.isolated(() => @model.compare(frame)) catch tasks.StopReport(_) { fail Fault.down }
+
+  match answer {
     :ok(bytes) => Mask.of(@grid, bytes) else fail Fault.bad_answer
     :failed(_) => fail Fault.wrong_size
     :malformed => fail Fault.bad_answer

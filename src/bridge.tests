@@ -1,5 +1,6 @@
 // These tests use the real library, except where `answer_next` stands in for one call.
 import grants
+import sim
 import ./background { Background, WrongSize }
 
 const empty_aisle = "4x3 1000 1000 1000 1000 3000 3000 3000 3000 3000 3000 3000 2400\n"
@@ -39,5 +40,13 @@ test "without a good answer, every cell is occupied, for that frame alone" {
   expect bridge.line_for(empty_aisle) == "1 ok 4x3 0000\n"
   Background.compare.answer_next(answer)
   expect bridge.line_for(empty_aisle) == "1 {status} 4x3 fff0\n"
+  expect bridge.line_for(person_in_aisle) == "1 ok 4x3 0200\n"
+}
+
+test "a mask of the wrong size isn't published, and the bridge carries on" {
+  sim.allow_panics(1)
+  bridge = aisle_bridge()
+  Background.compare.answer_next(:ok(List.filled(each(0, 1, 3), u8(0))))
+  expect bridge.line_for(empty_aisle) == "1 down 4x3 fff0\n"
   expect bridge.line_for(person_in_aisle) == "1 ok 4x3 0200\n"
 }

@@ -4,6 +4,7 @@
 import cli
 import grants
 import io
+import reopen
 import system
 import ./background { Model }
 import ./bridge { Bridge }
@@ -18,8 +19,10 @@ Options is cli.Cli { background as "BACKGROUND", tolerance as "--tolerance MM" }
 
 type Failure = no_background(Text) | read_failed(io.Error) | write_failed(io.Error)
 
+// After a crash, the model's next use starts a new library and loads the file again.
 fn load_model(options: Options) -> Model {
-  Model.load(grants.readable(options.background.path()), options.tolerance) catch e {
+  file = grants.readable(options.background.path())
+  reopen.after_crash(() => Model.load(file, options.tolerance)) catch e {
     fail Failure.no_background(e.message)
   }
 }

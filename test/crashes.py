@@ -1,0 +1,107 @@
+#!/usr/bin/env python3
+"""Crashes the real library under the built program, and checks all that the planner is told."""
+import os
+import random
+import time
+
+from driver import Bridge, frame_line, save
+
+EMPTY = "3x1 3000 3000 1000\n"
+PERSON = "3x1 3000 1300 1000\n"
+DOWN = "down 3x1 e0"
+
+
+def start():
+    save("floor", EMPTY)
+    bridge = Bridge("floor")
+    bridge.expect(EMPTY, "ok 3x1 00")
+    return bridge
+
+
+def stall_rebuilds():
+    """Puts a named pipe in place of the saved file, so that a rebuild waits for its contents."""
+    os.remove("floor")
+    os.mkfifo("floor")
+
+
+def test_the_library_is_rebuilt_after_each_crash():
+    with start() as bridge:
+        for _ in range(20):
+            bridge.crash_library()
+            bridge.expect(PERSON, "ok 3x1 40")
+            bridge.expect(EMPTY, "ok 3x1 00")
+
+
+def test_a_crash_in_the_middle_of_a_rebuild_starts_another():
+    with start() as bridge:
+        stall_rebuilds()
+        bridge.crash_library()
+        bridge.send(PERSON)
+        with open("floor", "w"):  # This returns once the library has opened its end.
+            save("floor", EMPTY)
+            bridge.crash_library()
+        assert bridge.receive() == "ok 3x1 40"
+
+
+def test_a_crash_in_the_middle_of_a_comparison_frees_no_cell():
+    """Crashes the library at random moments, until one catches it comparing a frame. After a
+    crash at any other moment, the rebuilt library answers for that frame."""
+    width, height = 640, 480
+    size = width * height // 8
+    frames = [frame_line(width, height, [1300] * n + [3000] * (8 * size - n)) for n in (0, 8)]
+    answers = ["ok 640x480 " + "ff" * n + "00" * (size - n) for n in (0, 1)]
+    down = "down 640x480 " + "ff" * size
+    save("floor", frames[0])
+
+    with Bridge("floor") as bridge:
+        bridge.expect(frames[0], answers[0])
+        bridge.send(frames[1])
+        sent = time.monotonic()
+        assert bridge.receive() == answers[1]
+        usual_time = time.monotonic() - sent
+
+        for _ in range(2000):
+            bridge.expect(frames[0], answers[0])
+            bridge.send(frames[1])
+            time.sleep(random.uniform(0, usual_time))
+            bridge.crash_library()
+            published = bridge.receive()
+            if published != answers[1]:
+                break
+
+        assert published == down, published[:80]
+        bridge.expect(frames[1], answers[1])
+
+
+def test_the_rebuild_reads_the_saved_file():
+    with start() as bridge:
+        save("floor", "3x1 3000 3000 3000\n")
+        bridge.expect(EMPTY, "ok 3x1 00")
+        bridge.crash_library()
+        bridge.expect(EMPTY, "ok 3x1 20")
+
+
+def test_a_rebuild_with_another_grid_frees_no_cell():
+    with start() as bridge:
+        turned = "1x3 3000 3000 1000\n"
+        save("floor", turned)
+        bridge.crash_library()
+        bridge.expect(EMPTY, "wrong-size 3x1 e0")
+        bridge.expect(turned, "wrong-size 3x1 e0")
+
+
+def test_every_cell_is_occupied_until_a_damaged_file_is_mended():
+    with start() as bridge:
+        save("floor", "3x1 3000 30")
+        bridge.crash_library()
+        for _ in range(3):
+            bridge.expect(EMPTY, DOWN)
+        with open("floor", "w") as file:
+            file.write(EMPTY)
+        bridge.expect(PERSON, "ok 3x1 40")
+
+
+for name, test in list(globals().items()):
+    if name.startswith("test_"):
+        print(name, flush=True)
+        test()

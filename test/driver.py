@@ -1,0 +1,78 @@
+"""Drives the built program, $PROGRAM, one frame at a time. The scripts beside this file use it."""
+import glob
+import os
+import signal
+import subprocess
+import time
+
+
+def frame_line(width, height, depths):
+    return f"{width}x{height} {' '.join(map(str, depths))}\n"
+
+
+def save(path, text):
+    """Replaces the file by a rename, as most editors do."""
+    with open(f"{path}.new", "w") as file:
+        file.write(text)
+    os.replace(f"{path}.new", path)
+
+
+def wait_until(is_done):
+    limit = time.monotonic() + 60
+    while not is_done():
+        assert time.monotonic() < limit, "gave up waiting"
+        time.sleep(0.005)
+
+
+def only_child(pid):
+    lists = glob.glob(f"/proc/{pid}/task/*/children")
+    [child] = [int(word) for path in lists for word in open(path).read().split()]
+    return child
+
+
+class Bridge:
+    def __init__(self, *arguments):
+        self.received = 0
+        self.process = subprocess.Popen(
+            [os.environ["PROGRAM"], *arguments],
+            stdin=subprocess.PIPE, stdout=subprocess.PIPE, text=True)
+
+    def __enter__(self):
+        return self
+
+    def __exit__(self, failure, *_):
+        try:
+            if not failure:
+                self.process.stdin.close()
+                assert self.process.stdout.read() == "", "there were more masks than frames"
+                assert self.process.wait(60) == 0
+        finally:
+            self.process.kill()
+
+    def send(self, line):
+        self.process.stdin.write(line)
+        self.process.stdin.flush()
+
+    def receive(self):
+        """Returns the next line that's published, after checking and removing its frame number."""
+        number, _, rest = self.process.stdout.readline().rstrip("\n").partition(" ")
+        self.received += 1
+        assert number == str(self.received), f"expected frame {self.received}, but got {number!r}"
+        return rest
+
+    def ask(self, line):
+        self.send(line)
+        return self.receive()
+
+    def expect(self, line, expected):
+        published = self.ask(line)
+        assert published == expected, f"expected {expected[:80]!r}, but got {published[:80]!r}"
+
+    def library(self):
+        """Returns the id of the library's process. A supervisor stands between it and the bridge."""
+        return only_child(only_child(self.process.pid))
+
+    def crash_library(self):
+        library = self.library()
+        os.kill(library, signal.SIGKILL)
+        wait_until(lambda: not os.path.exists(f"/proc/{library}"))
