@@ -6,17 +6,23 @@ import ./grid { Grid }
 import ./mask { Mask }
 import ./report { Fault, Report }
 
-pub type Bridge { model: Model, pub readonly grid: Grid }
+// The library has until `deadline` to answer for a frame, which includes any time that it spends
+// being rebuilt. The rebuild carries on after that, and a late answer is dropped.
+pub type Bridge { model: Model, pub readonly grid: Grid, deadline: Duration }
 
-pub fn Bridge.new(take model: Model) -> Bridge {
+pub fn Bridge.new(take model: Model, deadline: Duration) -> Bridge {
   grid = model.grid()
-  Bridge { model, grid }
+  Bridge { model, grid, deadline }
 }
 
 fn Bridge.ask_library(self, frame: Frame) -> Mask {
   // A crash, a failed rebuild and a mask of the wrong size are all panics, which end only this
   // task.
-  answer = tasks.isolated(() => @model.compare(frame)) catch tasks.StopReport(_) { fail Fault.down }
+  answer = tasks.isolated(
+    () => tasks.limit_waits(@deadline, () => @model.compare(frame))
+  ) catch tasks.StopReport(_) {
+    fail Fault.down
+  }
 
   match answer {
     :ok(bytes) => Mask.of(@grid, bytes) else fail Fault.bad_answer

@@ -1,4 +1,4 @@
-// floorbridge [--tolerance MM] BACKGROUND
+// floorbridge [--tolerance MM] [--deadline TIME] BACKGROUND
 //
 // Reads depth frames from standard input, and publishes a mask for each on standard output.
 import cli
@@ -11,11 +11,16 @@ import ./bridge { Bridge }
 
 // Reads a depth frame from each line of input, and prints which cells of the floor are occupied.
 data Options {
-  background: cli.File,  // scans of the empty floor, with one on each line
-  tolerance: u16 = 50,   // how many millimeters a depth may differ from the background
+  background: cli.File,        // scans of the empty floor, with one on each line
+  tolerance: u16 = 50,         // how many millimeters a depth may differ from the background
+  deadline: Deadline = 100ms,  // how long to wait for the library, before every cell is occupied
 }
 
-Options is cli.Cli { background as "BACKGROUND", tolerance as "--tolerance MM" }
+type Deadline = Duration where it > 0s, "has to be more than 0"
+
+Options is cli.Cli {
+  background as "BACKGROUND", tolerance as "--tolerance MM", deadline as "--deadline TIME"
+}
 
 type Failure = no_background(Text) | read_failed(io.Error) | write_failed(io.Error)
 
@@ -42,7 +47,7 @@ fn publish_frame(bridge: Bridge, frame_number: Int, line: [u8]) {
 }
 
 fn run(options: Options) {
-  bridge = Bridge(load_model(options))
+  bridge = Bridge(load_model(options), options.deadline)
   var input = io.stdin(), frame_number = 0
   while read_line(edit input) is some(line) {
     frame_number += 1

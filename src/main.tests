@@ -4,6 +4,9 @@ import server/scenarios { CommandResult, becomes_true, run_command, start_comman
 const empty_aisle = "4x3 1000 1000 1000 1000 3000 3000 3000 3000 3000 3000 3000 2400\n"
 const person_in_aisle = "4x3 1000 1000 1000 1000 3000 3000 1250 3000 3000 3000 3000 2400\n"
 
+// The library's time is real even here, so a busy machine needs a long deadline.
+const aisle = "testdata/aisle.txt --deadline 1m"
+
 fn with_tool(scene: fn()) { scenarios.run(main, autostart: false, scene) }
 
 table Input | line: Str         | published: Str {
@@ -21,13 +24,13 @@ test "every line gets its own mask, in order" (inputs: List<Input>) with scenari
   }
 
   with_tool(() => {
-    expect run_command("testdata/aisle.txt", input: input) == CommandResult { stdout: expected }
+    expect run_command(aisle, input: input) == CommandResult { stdout: expected }
   })
 }
 
 test "a mask is published before the next frame arrives" with scenarios {
   with_tool(() => {
-    process = start_command("testdata/aisle.txt")
+    process = start_command(aisle)
     process.type_text(person_in_aisle)
     expect becomes_true(1m, () => process.stdout() == "1 ok 4x3 0200\n")
     process.close_input()
@@ -37,7 +40,7 @@ test "a mask is published before the next frame arrives" with scenarios {
 
 test "a last frame that was cut off frees no cell" with scenarios {
   with_tool(() => {
-    expect run_command("testdata/aisle.txt", input: empty_aisle + empty_aisle.trim())
+    expect run_command(aisle, input: empty_aisle + empty_aisle.trim())
       == CommandResult { stdout: "1 ok 4x3 0000\n2 unreadable 4x3 fff0\n" }
   })
 }
@@ -45,10 +48,15 @@ test "a last frame that was cut off frees no cell" with scenarios {
 test "the tolerance can be set" with scenarios {
   with_tool(() => {
     input = empty_aisle.replace("2400", "2300")
-    expect run_command("testdata/aisle.txt", input: input).stdout == "1 ok 4x3 0010\n"
-    expect run_command("testdata/aisle.txt --tolerance 100", input: input).stdout
-      == "1 ok 4x3 0000\n"
-    expect run_command("testdata/aisle.txt --tolerance 65536").exit_code == 2
+    expect run_command(aisle, input: input).stdout == "1 ok 4x3 0010\n"
+    expect run_command("{aisle} --tolerance 100", input: input).stdout == "1 ok 4x3 0000\n"
+    expect run_command("{aisle} --tolerance 65536").exit_code == 2
+  })
+}
+
+test "a deadline that nothing could meet is refused" with scenarios {
+  with_tool(() => {
+    expect run_command("testdata/aisle.txt --deadline 0s").exit_code == 2
   })
 }
 
@@ -62,7 +70,7 @@ test "without a background, nothing is published" with scenarios {
 
 test "a planner that goes away ends the bridge with 3" with scenarios {
   with_tool(() => {
-    process = start_command("testdata/aisle.txt")
+    process = start_command(aisle)
     process.close_output()
     process.type_text(empty_aisle)
     expect process.wait_for_exit(1m) == 3

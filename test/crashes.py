@@ -2,18 +2,20 @@
 """Crashes the real library under the built program, and checks all that the planner is told."""
 import os
 import random
+import signal
 import time
 
-from driver import Bridge, frame_line, save
+from driver import Bridge, frame_line, is_stopped, save, wait_until
 
 EMPTY = "3x1 3000 3000 1000\n"
 PERSON = "3x1 3000 1300 1000\n"
 DOWN = "down 3x1 e0"
+LATE = "late 3x1 e0"
 
 
-def start():
+def start(deadline="1m"):
     save("floor", EMPTY)
-    bridge = Bridge("floor")
+    bridge = Bridge("floor", deadline=deadline)
     bridge.expect(EMPTY, "ok 3x1 00")
     return bridge
 
@@ -30,6 +32,29 @@ def test_the_library_is_rebuilt_after_each_crash():
             bridge.crash_library()
             bridge.expect(PERSON, "ok 3x1 40")
             bridge.expect(EMPTY, "ok 3x1 00")
+
+
+def test_every_cell_is_occupied_while_the_library_is_being_rebuilt():
+    with start(deadline="2s") as bridge:
+        stall_rebuilds()
+        bridge.crash_library()
+        bridge.expect(EMPTY, LATE)
+        bridge.expect(EMPTY, LATE)
+        with open("floor", "w") as pipe:
+            pipe.write(EMPTY)
+        bridge.expect(PERSON, "ok 3x1 40")
+
+
+def test_a_late_answer_isnt_taken_for_the_next_frames():
+    with start(deadline="2s") as bridge:
+        library = bridge.library()
+        os.kill(library, signal.SIGSTOP)
+        try:
+            wait_until(lambda: is_stopped(library))
+            bridge.expect(EMPTY, LATE)
+        finally:
+            os.kill(library, signal.SIGCONT)
+        bridge.expect(PERSON, "ok 3x1 40")
 
 
 def test_a_crash_in_the_middle_of_a_rebuild_starts_another():

@@ -30,11 +30,16 @@ def only_child(pid):
     return child
 
 
+def is_stopped(pid):
+    threads = glob.glob(f"/proc/{pid}/task/*/stat")
+    return all(open(path).read().rsplit(")", 1)[1].split()[0] == "T" for path in threads)
+
+
 class Bridge:
-    def __init__(self, *arguments):
+    def __init__(self, *arguments, deadline="1m"):
         self.received = 0
         self.process = subprocess.Popen(
-            [os.environ["PROGRAM"], *arguments],
+            [os.environ["PROGRAM"], "--deadline", deadline, *arguments],
             stdin=subprocess.PIPE, stdout=subprocess.PIPE, text=True)
 
     def __enter__(self):

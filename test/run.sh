@@ -29,7 +29,7 @@ expect_refused() {
 printf '3x1 3000 3000 1000\r\n' > floor
 printf '3x1 3000 1300 1000\n1x3 3000 3000 1000\n' > frames
 printf '1 ok 3x1 40\n2 wrong-size 3x1 e0\n' > expected
-expect_exit 0 "$PROGRAM" floor < frames
+expect_exit 0 "$PROGRAM" --deadline 1m floor < frames
 diff expected out
 
 expect_exit 2 "$PROGRAM" missing < frames
