@@ -4,12 +4,24 @@
 #include <errno.h>
 #include <stdio.h>
 #include <string.h>
+#include <unistd.h>
 #include "floorbg.h"
 #include "stet.h"
 
+// The sandbox grants the file that had this path when the process started. If the file was missing
+// then, or has been replaced since, this process can never open it, though the user may read it.
+static bool needs_new_process(const char *path, int error) {
+  return error == EACCES && access(path, R_OK) == 0;
+}
+
 static StetOutcome background_Model_load(Text path, uint16_t tolerance, StetOutcome ok(Model *result)) {
   FILE *file = fopen(path.data, "rb");
-  if (!file) return stet_fail("%s", strerror(errno));
+  if (!file) {
+    int error = errno;
+    // Ending counts as a crash, so the rebuild starts again in a process that's granted the new file.
+    if (needs_new_process(path.data, error)) _exit(1);
+    return stet_fail("%s", strerror(error));
+  }
 
   floorbg_model *model;
   unsigned long line;

@@ -126,6 +126,25 @@ def test_every_cell_is_occupied_until_a_damaged_file_is_mended():
         bridge.expect(PERSON, "ok 3x1 40")
 
 
+def test_cells_are_free_again_once_a_missing_file_is_put_back():
+    with start() as bridge:
+        os.remove("floor")
+        bridge.crash_library()
+        for _ in range(3):
+            bridge.expect(EMPTY, DOWN)
+        save("floor", EMPTY)
+        bridge.expect(PERSON, "ok 3x1 40")
+
+
+def test_cells_are_free_again_once_a_damaged_file_is_replaced():
+    with start() as bridge:
+        save("floor", "")
+        bridge.crash_library()
+        bridge.expect(EMPTY, DOWN)
+        save("floor", EMPTY)
+        bridge.expect(PERSON, "ok 3x1 40")
+
+
 for name, test in list(globals().items()):
     if name.startswith("test_"):
         print(name, flush=True)
