@@ -1,9 +1,9 @@
 // Decides what to publish for each frame. Only an answer from the library can free a cell.
 import tasks
-import ./background { Model }
+import ./background { Background, Model }
 import ./frame { Frame }
 import ./grid { Grid }
-import ./mask { Mask }
+import ./mask { Mask, is_set }
 import ./report { Fault, Report }
 
 // The library has until `deadline` to answer for a frame, which includes any time that it spends
@@ -34,6 +34,23 @@ fn Bridge.ask_library(self, frame: Frame) -> Mask {
 
 // Takes one line of input, with its line end.
 pub fn Bridge.assess(self, line: [u8]) -> Report {
+  claim result.mask.grid == @grid
+
+  // A cell is free only if the library said so during this call, about this line's frame.
+  claim every cell in 0..@grid.cell_count() {
+    is_set(result.mask.bytes, cell)
+      or any Background.compare(_, asked) returned :ok(bytes) {
+        Frame.parse(line, @grid) returned asked and not is_set(bytes, cell)
+      }
+  }
+
+  // A mask that's marked ok is exactly the library's answer.
+  claim if result.fault is none { Background.compare returned :ok(result.mask.bytes) }
+
+  claim if Frame.parse failed _ {
+    result.mask.is_all_occupied() and Background.compare never called
+  }
+
   frame = Frame.parse(line, @grid) catch rejection {
     return match rejection {
       :unreadable => Report.failed(:unreadable, @grid)

@@ -20,6 +20,14 @@ fn parse_depth(digits: [u8]) -> u16? { u16.of(try digits.parse_digits(10)) }
 pub fn Frame.parse(line: [u8], grid: Grid) -> Frame {
   claim if succeeds { result.grid == grid }
 
+  // The size and every depth come from the line, and no depth is left over.
+  claim if succeeds {
+    written = line[..line.size - 1].words().remaining()
+    written.size == 1 + grid.width * grid.height
+      and parse_grid(written[0]) == grid
+      and every cell, depth in result.depths { written[1 + cell].parse_digits(10) == u64(depth) }
+  }
+
   var words = (line.strip_suffix("\n") else fail Rejection.unreadable).words()
   size = words.next() else fail Rejection.unreadable
   stated_grid = parse_grid(size) else fail Rejection.unreadable

@@ -42,11 +42,21 @@ fn read_line(edit input: io.Reader) -> List<u8>? {
 
 // Each mask is written at once, so that none waits in a buffer for the next frame.
 fn publish_frame(bridge: Bridge, frame_number: Int, line: [u8]) {
+  claim before io.write_stdout(text) {
+    any Bridge.assess(_, assessed) returned report {
+      assessed == line and text == report.line(frame_number).bytes
+    }
+  }
+
+  claim if succeeds { io.write_stdout.calls.size == 1 }
+
   report = bridge.assess(line)
   io.write_stdout(report.line(frame_number)) catch e { fail Failure.write_failed(e) }
 }
 
 fn run(options: Options) {
+  claim never uses Stdout except [publish_frame]
+
   bridge = Bridge(load_model(options), options.deadline)
   var input = io.stdin(), frame_number = 0
   while read_line(edit input) is some(line) {
