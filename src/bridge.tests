@@ -50,3 +50,12 @@ test "a mask of the wrong size isn't published, and the bridge carries on" {
   expect bridge.line_for(empty_aisle) == "1 down 4x3 fff0\n"
   expect bridge.line_for(person_in_aisle) == "1 ok 4x3 0200\n"
 }
+
+// A call that missed its deadline may still be running in the library when the next one starts.
+test "calls that overlap each get their own frame's answer" {
+  bridge = aisle_bridge()
+  frames = List.filled_by(20, index => if index % 2 == 0 { empty_aisle } else { person_in_aisle })
+  for index, line in tasks.map(frames, frame => bridge.line_for(frame)) {
+    expect line == if index % 2 == 0 { "1 ok 4x3 0000\n" } else { "1 ok 4x3 0200\n" }
+  }
+}
