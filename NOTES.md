@@ -19,3 +19,18 @@
 5. A crash of the library doesn't stop the bridge. Every frame still gets its mask, in order, and
    cells are free again once the library has been rebuilt from the saved file.
 6. The library never calls a cell free if it differs from the background, or can't be seen.
+
+## Other rules that a user would notice
+- A rebuild starts with the first frame after a crash, and that frame waits for it until its
+  deadline. So after a quick rebuild, no frame may be marked `late` or `down` at all.
+- A rebuild reads the file as it is then. Until a crash or a restart, a change to it has no effect.
+- If a rebuild fails, as when the file is missing or damaged, each later frame tries it again.
+- The grid is fixed at the start. If a rebuild finds another size, every frame is `wrong-size` until
+  the bridge is restarted.
+- A library that hangs isn't killed. Each frame is still offered to it, and is `late` if it doesn't
+  answer. Killing its process starts a rebuild.
+- No frame is skipped. If frames come faster than they're answered, they wait their turn, and the
+  planner can tell a mask's age only by its frame number.
+- A cell that's farther away than its background, as when a pallet has gone, is occupied too.
+- With an even number of scans, the median is the farther of the middle two.
+- Every line of the background file has to be a whole scan, with its line end. A blank one is an error.
