@@ -6,6 +6,9 @@
   people may be, and not where a robot fits.
 - **What should happen when the camera goes quiet?** The bridge publishes one mask for each frame,
   and nothing between frames. So the planner has to stop trusting a mask that has grown old.
+- **May a frame wait for a rebuild?** Here it does, until its deadline. A rebuild starts with the
+  first frame after a crash, and if it's quick, that frame gets the rebuilt library's answer. So a
+  crash between two frames may never show in the output.
 - **What if the background can't be learned at the start?** The grid's size comes from that file,
   so there's no mask to publish. The bridge exits, having published nothing.
 - **Which formats do the camera and the planner use?** The spec gives none, so README.md defines
@@ -21,8 +24,6 @@
 6. The library never calls a cell free if it differs from the background, or can't be seen.
 
 ## Other rules that a user would notice
-- A rebuild starts with the first frame after a crash, and that frame waits for it until its
-  deadline. So after a quick rebuild, no frame may be marked `late` or `down` at all.
 - A rebuild reads the file as it is then. Until a crash or a restart, a change to it has no effect.
 - If a rebuild fails, as when the file is missing or damaged, each later frame tries it again.
 - The grid is fixed at the start. If a rebuild finds another size, every frame is `wrong-size` until

@@ -41,8 +41,8 @@ Unused bits at the end are 0. With any status but `ok`, every cell is occupied.
 | `bad-answer` | The library's answer was malformed, as when an unused bit is set. |
 
 It exits with 0 at the end of its input, with 2 for a wrong option, a bad background file or input
-that it can't read, and with 3 if it can't write a mask. The planner should treat the floor as
-occupied whenever masks stop coming.
+that it can't read, with 3 if it can't write a mask, and with 101 if the library crashes while it
+first loads the file. The planner should treat the floor as occupied whenever masks stop coming.
 
 ## What's proved
 
