@@ -6,6 +6,7 @@ import grants
 import io
 import reopen
 import system
+import tasks
 import ./background { Model }
 import ./bridge { Bridge }
 
@@ -22,14 +23,12 @@ Options is cli.Cli {
   background as "BACKGROUND", tolerance as "--tolerance MM", deadline as "--deadline TIME"
 }
 
-type Failure = no_background(Text) | read_failed(io.Error) | write_failed(io.Error)
+type Failure = read_failed(io.Error) | write_failed(io.Error)
 
 // After a crash, the model's next use starts a new library and loads the file again.
 fn load_model(options: Options) -> Model {
   file = grants.readable(options.background.path())
-  reopen.after_crash(() => Model.load(file, options.tolerance)) catch e {
-    fail Failure.no_background(e.message)
-  }
+  reopen.after_crash(() => Model.load(file, options.tolerance))
 }
 
 // Keeps the line's end, since a frame without one was cut off.
@@ -54,10 +53,9 @@ fn publish_frame(bridge: Bridge, frame_number: Int, line: [u8]) {
   io.write_stdout(report.line(frame_number)) catch e { fail Failure.write_failed(e) }
 }
 
-fn run(options: Options) {
+fn publish_frames(bridge: Bridge) {
   claim never uses Stdout except [publish_frame]
 
-  bridge = Bridge(load_model(options), options.deadline)
   var input = io.stdin(), frame_number = 0
   while read_line(edit input) is some(line) {
     frame_number += 1
@@ -65,16 +63,26 @@ fn run(options: Options) {
   }
 }
 
-fn main() -> u8 {
-  options = cli.read<Options>("floorbridge") catch e { return cli.report(e) }
-  run(options) catch failure {
+// Returns the exit code.
+fn run(bridge: Bridge) -> u8 {
+  publish_frames(bridge) catch failure {
     return match failure {
-      :no_background(why) =>
-        io.report(2, "floorbridge: {options.background}: {system.unquoted_line(why)}")
       :read_failed(e) => io.report(2, "floorbridge: {e}")
       :write_failed(e) => io.report(3, "floorbridge: a mask wasn't published: {e}")
     }
   }
 
   0
+}
+
+fn main() -> u8 {
+  options = cli.read<Options>("floorbridge") catch e { return cli.report(e) }
+  model = load_model(options) catch e {
+    return io.report(2, "floorbridge: {options.background}: {system.unquoted_line(e.message)}")
+  }
+
+  // Dropping the bridge, or returning, would wait for the library to free its model, and exit with
+  // 101 if it's hung. The library has nothing to save, so the program quits with the model open.
+  bridge = Bridge(model, options.deadline)
+  tasks.quit(run(bridge))
 }

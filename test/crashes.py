@@ -5,7 +5,7 @@ import random
 import signal
 import time
 
-from driver import Bridge, frame_line, is_stopped, save, wait_until
+from driver import Bridge, frame_line, run_tests, save, stall_rebuilds
 
 EMPTY = "3x1 3000 3000 1000\n"
 PERSON = "3x1 3000 1300 1000\n"
@@ -20,12 +20,6 @@ def start(deadline="1m"):
     return bridge
 
 
-def stall_rebuilds():
-    """Puts a named pipe in place of the saved file, so that a rebuild waits for its contents."""
-    os.remove("floor")
-    os.mkfifo("floor")
-
-
 def test_the_library_is_rebuilt_after_each_crash():
     with start() as bridge:
         for _ in range(20):
@@ -36,7 +30,7 @@ def test_the_library_is_rebuilt_after_each_crash():
 
 def test_every_cell_is_occupied_while_the_library_is_being_rebuilt():
     with start(deadline="2s") as bridge:
-        stall_rebuilds()
+        stall_rebuilds("floor")
         bridge.crash_library()
         bridge.expect(EMPTY, LATE)
         bridge.expect(EMPTY, LATE)
@@ -47,10 +41,8 @@ def test_every_cell_is_occupied_while_the_library_is_being_rebuilt():
 
 def test_a_late_answer_isnt_taken_for_the_next_frames():
     with start(deadline="2s") as bridge:
-        library = bridge.library()
-        os.kill(library, signal.SIGSTOP)
+        library = bridge.hang_library()
         try:
-            wait_until(lambda: is_stopped(library))
             bridge.expect(EMPTY, LATE)
         finally:
             os.kill(library, signal.SIGCONT)
@@ -59,7 +51,7 @@ def test_a_late_answer_isnt_taken_for_the_next_frames():
 
 def test_a_crash_in_the_middle_of_a_rebuild_starts_another():
     with start() as bridge:
-        stall_rebuilds()
+        stall_rebuilds("floor")
         bridge.crash_library()
         bridge.send(PERSON)
         with open("floor", "w"):  # This returns once the library has opened its end.
@@ -145,7 +137,4 @@ def test_cells_are_free_again_once_a_damaged_file_is_replaced():
         bridge.expect(PERSON, "ok 3x1 40")
 
 
-for name, test in list(globals().items()):
-    if name.startswith("test_"):
-        print(name, flush=True)
-        test()
+run_tests(globals())

@@ -17,6 +17,12 @@ def save(path, text):
     os.replace(f"{path}.new", path)
 
 
+def stall_rebuilds(path):
+    """Puts a named pipe in place of the saved file, so that a rebuild waits for its contents."""
+    os.remove(path)
+    os.mkfifo(path)
+
+
 def wait_until(is_done):
     limit = time.monotonic() + 60
     while not is_done():
@@ -33,6 +39,17 @@ def only_child(pid):
 def is_stopped(pid):
     threads = glob.glob(f"/proc/{pid}/task/*/stat")
     return all(open(path).read().rsplit(")", 1)[1].split()[0] == "T" for path in threads)
+
+
+def has_ended(pid):
+    return not os.path.exists(f"/proc/{pid}")
+
+
+def run_tests(names):
+    for name, test in list(names.items()):
+        if name.startswith("test_"):
+            print(name, flush=True)
+            test()
 
 
 class Bridge:
@@ -80,4 +97,11 @@ class Bridge:
     def crash_library(self):
         library = self.library()
         os.kill(library, signal.SIGKILL)
-        wait_until(lambda: not os.path.exists(f"/proc/{library}"))
+        wait_until(lambda: has_ended(library))
+
+    def hang_library(self):
+        """Stops the library's process, and returns its id."""
+        library = self.library()
+        os.kill(library, signal.SIGSTOP)
+        wait_until(lambda: is_stopped(library))
+        return library

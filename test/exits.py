@@ -1,0 +1,53 @@
+#!/usr/bin/env python3
+"""Ends the built program while its library is hung, and checks how soon and how it exits."""
+from driver import Bridge, has_ended, run_tests, save, stall_rebuilds, wait_until
+
+EMPTY = "3x1 3000 3000 1000\n"
+LATE = "late 3x1 e0"
+
+# The runtime would wait 10 s or more for a hung library. This leaves room for a busy machine.
+PROMPTLY = 5
+
+
+def start():
+    save("floor", EMPTY)
+    bridge = Bridge("floor", deadline="1s")
+    bridge.expect(EMPTY, "ok 3x1 00")
+    return bridge
+
+
+def test_the_end_of_input_exits_with_0_and_leaves_no_library_behind():
+    for late_frames in (0, 1):
+        with start() as bridge:
+            library = bridge.hang_library()
+            for _ in range(late_frames):
+                bridge.expect(EMPTY, LATE)
+            bridge.process.stdin.close()
+            assert bridge.process.wait(PROMPTLY) == 0
+            wait_until(lambda: has_ended(library))
+
+
+def test_the_end_of_input_exits_with_0_during_a_rebuild_that_never_ends():
+    with start() as bridge:
+        stall_rebuilds("floor")
+        bridge.crash_library()
+        bridge.expect(EMPTY, LATE)
+        library = bridge.library()
+        bridge.process.stdin.close()
+        assert bridge.process.wait(PROMPTLY) == 0
+        wait_until(lambda: has_ended(library))
+
+
+def test_a_planner_that_goes_away_exits_with_3():
+    bridge = start()
+    try:
+        library = bridge.hang_library()
+        bridge.process.stdout.close()
+        bridge.send(EMPTY)
+        assert bridge.process.wait(PROMPTLY) == 3
+        wait_until(lambda: has_ended(library))
+    finally:
+        bridge.process.kill()
+
+
+run_tests(globals())
