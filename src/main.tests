@@ -1,5 +1,8 @@
 // These tests run the real main on a simulated machine, with the real library.
+import sim
 import server/scenarios { CommandResult, becomes_true, run_command, start_command }
+import ./background { Background }
+import ./frame { Frame }
 
 const empty_aisle = "4x3 1000 1000 1000 1000 3000 3000 3000 3000 3000 3000 3000 2400\n"
 const person_in_aisle = "4x3 1000 1000 1000 1000 3000 3000 1250 3000 3000 3000 3000 2400\n"
@@ -75,4 +78,44 @@ test "a planner that goes away ends the bridge with 3" with scenarios {
     process.type_text(empty_aisle)
     expect process.wait_for_exit(1m) == 3
   })
+}
+
+// A library that finds every cell of the aisle free. It takes as many milliseconds of simulated
+// time as the frame's first depth.
+shared type SlowLibrary {}
+
+SlowLibrary is Background {
+  forward load, grid
+
+  fn compare(self, _model: Model, frame: Frame) -> Background.compare {
+    Sim.delay(Int(frame.depths[0]))
+    :ok([0, 0])
+  }
+}
+
+fn frame_taking(time: Duration) -> Text { "4x3 {time.ms()} 1 1 1 1 1 1 1 1 1 1 1\n" }
+
+test "a late mask is published at the deadline, which is 100ms by default" with scenarios {
+  (option, deadline): (Str, Duration) =
+    each(("", 100ms), ("--deadline 20ms", 20ms), ("--deadline 3s", 3s))
+  with Background = SlowLibrary {} {
+    with_tool(() => {
+      sim.set_max_delay(0s)  // Otherwise the simulator resumes each task a little late.
+      process = start_command("testdata/aisle.txt {option}")
+      process.type_text(frame_taking(deadline - 1ms))
+      var expected = "1 ok 4x3 0000\n"
+      expect becomes_true(1m, () => process.stdout() == expected)
+
+      // Each frame has the whole deadline to itself, and no more.
+      process.type_text(frame_taking(1m).repeat(3))
+      scenarios.wait(deadline - 1ms)
+      for frame_number in 2..=4 {
+        expect process.stdout() == expected
+        scenarios.wait(2ms)
+        expected.add("{frame_number} late 4x3 fff0\n")
+        expect process.stdout() == expected
+        scenarios.wait(deadline - 2ms)
+      }
+    })
+  }
 }

@@ -54,9 +54,11 @@ def run_tests(names):
 
 class Bridge:
     def __init__(self, *arguments, deadline="1m"):
+        """With a deadline of None, the program uses its default."""
         self.received = 0
+        options = ["--deadline", deadline] if deadline else []
         self.process = subprocess.Popen(
-            [os.environ["PROGRAM"], "--deadline", deadline, *arguments],
+            [os.environ["PROGRAM"], *options, *arguments],
             stdin=subprocess.PIPE, stdout=subprocess.PIPE, text=True)
 
     def __enter__(self):
@@ -89,6 +91,15 @@ class Bridge:
     def expect(self, line, expected):
         published = self.ask(line)
         assert published == expected, f"expected {expected[:80]!r}, but got {published[:80]!r}"
+
+    def expect_eventually(self, line, expected, meanwhile):
+        """Repeats a frame, since on a busy machine a healthy library can miss a short deadline."""
+        def is_answered():
+            published = self.ask(line)
+            assert published in (expected, meanwhile), f"got {published[:80]!r}"
+            return published == expected
+
+        wait_until(is_answered)
 
     def library(self):
         """Returns the id of the library's process. A supervisor stands between it and the bridge."""
