@@ -9,6 +9,8 @@
 - **May a frame wait for a rebuild?** Here it does, until its deadline. A rebuild starts with the
   first frame after a crash, and if it's quick, that frame gets the rebuilt library's answer. So a
   crash between two frames may never show in the output.
+- **Should the bridge kill a library that hangs?** The spec only speaks of crashes, so it doesn't.
+  That's safe, since every cell stays occupied, but the robots may wait until someone steps in.
 - **What if the background can't be learned at the start?** The grid's size comes from that file,
   so there's no mask to publish. The bridge exits, having published nothing.
 - **Which formats do the camera and the planner use?** The spec gives none, so README.md defines
@@ -28,8 +30,13 @@
 - If a rebuild fails, as when the file is missing or damaged, each later frame tries it again.
 - The grid is fixed at the start. If a rebuild finds another size, every frame is `wrong-size` until
   the bridge is restarted.
-- A library that hangs isn't killed. Each frame is still offered to it, and is `late` if it doesn't
-  answer. Killing its process starts a rebuild.
+- While the library is hung, each frame is still offered to it, and is `late`. Killing its process
+  starts a rebuild. The runtime does that itself once about 250 frames are stuck in the library and
+  10 more seconds have passed, which is about 36 seconds of steady frames at the default deadline.
+  But don't count on it. If the library stops reading frames of a real camera's size, or hangs while
+  it's being rebuilt, it isn't killed.
+- The library's process has a supervisor as its parent. If that's killed, there can be no rebuild,
+  and the bridge exits with 101.
 - No frame is skipped. If frames come faster than they're answered, they wait their turn, and the
   planner can tell a mask's age only by its frame number.
 - A cell that's farther away than its background, as when a pallet has gone, is occupied too.

@@ -101,9 +101,12 @@ class Bridge:
 
         wait_until(is_answered)
 
+    def supervisor(self):
+        """Returns the id of the process that stands between the bridge and the library."""
+        return only_child(self.process.pid)
+
     def library(self):
-        """Returns the id of the library's process. A supervisor stands between it and the bridge."""
-        return only_child(only_child(self.process.pid))
+        return only_child(self.supervisor())
 
     def crash_library(self):
         library = self.library()

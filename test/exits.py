@@ -1,5 +1,8 @@
 #!/usr/bin/env python3
-"""Ends the built program while its library is hung, and checks how soon and how it exits."""
+"""Ends the built program while its library is hung or lost, and checks how soon and how it exits."""
+import os
+import signal
+
 from driver import Bridge, has_ended, run_tests, save, stall_rebuilds, wait_until
 
 EMPTY = "3x1 3000 3000 1000\n"
@@ -46,6 +49,18 @@ def test_a_planner_that_goes_away_exits_with_3():
         bridge.send(EMPTY)
         assert bridge.process.wait(PROMPTLY) == 3
         wait_until(lambda: has_ended(library))
+    finally:
+        bridge.process.kill()
+
+
+def test_losing_the_supervisor_exits_with_101_and_frees_no_cell():
+    bridge = start()
+    try:
+        library = bridge.library()
+        os.kill(bridge.supervisor(), signal.SIGKILL)
+        wait_until(lambda: has_ended(library))
+        published, _ = bridge.process.communicate(EMPTY, PROMPTLY)
+        assert (published, bridge.process.returncode) == ("", 101)
     finally:
         bridge.process.kill()
 
