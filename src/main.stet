@@ -7,8 +7,11 @@ import io
 import reopen
 import system
 import tasks
-import ./background { Model }
+import ./background { Background, Model }
 import ./bridge { Bridge }
+import ./frame { Frame }
+import ./mask { is_mask_for, is_set }
+import ./report { read_published }
 
 // Reads a depth frame from each line of input, and prints which cells of the floor are occupied.
 data Options {
@@ -47,7 +50,24 @@ fn publish_frame(bridge: Bridge, frame_number: Int, line: [u8]) {
     }
   }
 
-  claim if succeeds { io.write_stdout.calls.size == 1 }
+  // The same rules, as the planner sees them in the text that it's sent.
+  claim before io.write_stdout(text) {
+    read_published(text) is some(published)
+      and published.number == signed_decimal(frame_number)
+      and is_mask_for(bridge.grid, published.mask)
+      and every cell in 0..bridge.grid.cell_count() {
+        is_set(published.mask, cell)
+          or any Background.compare(_, asked) returned :ok(answer) {
+            Frame.parse(line, bridge.grid) returned asked and not is_set(answer, cell)
+          }
+      }
+  }
+
+  claim if succeeds {
+    io.write_stdout.calls.size == 1 and io.write_stdout never failed
+  }
+
+  claim never uses Stdout except [io.write_stdout]
 
   report = bridge.assess(line)
   io.write_stdout(report.line(frame_number)) catch e { fail Failure.write_failed(e) }
