@@ -10,8 +10,15 @@ import tasks
 import ./background { Background, Model }
 import ./bridge { Bridge }
 import ./frame { Frame }
+import ./lines { lines_of, read_line }
 import ./mask { is_mask_for, is_set }
 import ./report { read_published }
+
+// Apart from --help, all input and output goes through one call of publish_frames, so its claims
+// are about the whole run.
+claim never uses Stdout except [publish_frames, cli.read, cli.report]
+claim never uses Stdin except [publish_frames, io.stdin]
+claim before publish_frames(_, _) { publish_frames never called }
 
 // Reads a depth frame from each line of input, and prints which cells of the floor are occupied.
 data Options {
@@ -32,14 +39,6 @@ type Failure = read_failed(io.Error) | write_failed(io.Error)
 fn load_model(options: Options) -> Model {
   file = grants.readable(options.background.path())
   reopen.after_crash(() => Model.load(file, options.tolerance))
-}
-
-// Keeps the line's end, since a frame without one was cut off.
-fn read_line(edit input: io.Reader) -> List<u8>? {
-  start = input.position()
-  var line = try (input.read_until('\n') catch e { fail Failure.read_failed(e) })
-  if input.position() - start > line.size { line.push('\n') }
-  line
 }
 
 // Each mask is written at once, so that none waits in a buffer for the next frame.
@@ -73,11 +72,37 @@ fn publish_frame(bridge: Bridge, frame_number: Int, line: [u8]) {
   io.write_stdout(report.line(frame_number)) catch e { fail Failure.write_failed(e) }
 }
 
-fn publish_frames(bridge: Bridge) {
+fn publish_frames(bridge: Bridge, edit input: io.Reader) {
+  proved require input.position() == 0 and input.end == system.no_limit
   claim never uses Stdout except [publish_frame]
+  claim never uses Stdin except [read_line]
 
-  var input = io.stdin(), frame_number = 0
-  while read_line(edit input) is some(line) {
+  // Whatever the input holds, the nth mask is numbered n, and is for its nth line.
+  claim before publish_frame(_, number, line) {
+    number == publish_frame.calls.size + 1 and every contents: List<u8> {
+      if io.holds(old input.name, contents) { lines_of(contents).get(number - 1) == line }
+    }
+  }
+
+  // No line is left without its mask.
+  claim if succeeds {
+    publish_frame never failed and every contents: List<u8> {
+      if io.holds(old input.name, contents) { publish_frame.calls.size == lines_of(contents).size }
+    }
+  }
+
+  var frame_number = 0
+  while (read_line(edit input) catch e { fail Failure.read_failed(e) }) is some(line) {
+    invariant input.name == old input.name and input.end == system.no_limit
+    invariant frame_number == publish_frame.calls.size
+    invariant every contents: List<u8> {
+      if io.holds(input.name, contents) {
+        input.position() <= contents.size
+          and frame_number <= lines_of(contents).size
+          and lines_of(contents)[frame_number..] == lines_of(contents[input.position()..])
+      }
+    }
+
     frame_number += 1
     publish_frame(bridge, frame_number, line)
   }
@@ -85,7 +110,10 @@ fn publish_frames(bridge: Bridge) {
 
 // Returns the exit code.
 fn run(bridge: Bridge) -> u8 {
-  publish_frames(bridge) catch failure {
+  claim (result == 0) == (publish_frames returned _)
+
+  var input = io.stdin()
+  publish_frames(bridge, edit input) catch failure {
     return match failure {
       :read_failed(e) => io.report(2, "floorbridge: {e}")
       :write_failed(e) => io.report(3, "floorbridge: a mask wasn't published: {e}")

@@ -41,6 +41,32 @@ test "a mask is published before the next frame arrives" with scenarios {
   })
 }
 
+type PieceSize = Int where 1 <= it <= 100
+
+test "a line may arrive in pieces, and gets its mask as soon as it ends" (
+  inputs: [Input; 4],
+  piece_size: PieceSize,
+) with scenarios {
+  input = inputs.map(sent => "{sent.line}").join("")
+  with_tool(() => {
+    process = start_command(aisle)
+    var expected = "", ended = 0
+    for piece in input.bytes.chunks(piece_size) {
+      process.type_bytes(piece)
+      for _ in 0..piece.count(byte => byte == '\n') {
+        expected.add("{ended + 1} {inputs[ended].published}\n")
+        ended += 1
+      }
+
+      scenarios.wait(10ms)  // This lets the bridge read the piece by itself.
+      expect becomes_true(1m, () => process.stdout() == expected)
+    }
+
+    process.close_input()
+    expect process.wait_for_exit(1m) == 0 and process.stdout() == expected
+  })
+}
+
 test "a last frame that was cut off frees no cell" with scenarios {
   with_tool(() => {
     expect run_command(aisle, input: empty_aisle + empty_aisle.trim())

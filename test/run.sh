@@ -32,6 +32,10 @@ printf '1 ok 3x1 40\n2 wrong-size 3x1 e0\n' > expected
 expect_exit 0 "$PROGRAM" --deadline 1m floor < frames
 diff expected out
 
+# Input that can't be read isn't taken for the end of the input.
+expect_exit 2 "$PROGRAM" floor < .
+test ! -s out
+
 expect_exit 2 "$PROGRAM" missing < frames
 expect_text err 'No such file'
 
