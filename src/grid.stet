@@ -1,5 +1,6 @@
 // The size of the depth grid. Cells are numbered from 0 in row order, so the cell in a given row
 // and column is row * width + column.
+must only panic explicitly
 
 // The C library keeps each side in 16 bits.
 pub type Side = Int where 1 <= it <= 65_535

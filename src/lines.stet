@@ -1,4 +1,6 @@
 // Splits the input into lines. Each keeps its line end, since a frame without one was cut off.
+must only panic explicitly
+
 import io
 import system
 

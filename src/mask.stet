@@ -1,4 +1,6 @@
 // The occupancy bitmask that the planner receives. A bit of 1 means that its cell is occupied.
+must only panic explicitly
+
 import ./grid { Grid }
 
 // Bits are numbered from the top of the first byte, so that a mask in hex reads in row order.

@@ -1,4 +1,6 @@
 // What the planner is told about one frame.
+must only panic explicitly
+
 import codec
 import ./grid { Grid }
 import ./mask { Mask }
