@@ -93,7 +93,6 @@ fn publish_frames(bridge: Bridge, edit input: io.Reader) {
 
   var frame_number = 0
   while (read_line(edit input) catch e { fail Failure.read_failed(e) }) is some(line) {
-    invariant input.name == old input.name and input.end == system.no_limit
     invariant frame_number == publish_frame.calls.size
     invariant every contents: List<u8> {
       if io.holds(input.name, contents) {

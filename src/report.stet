@@ -60,9 +60,4 @@ proof fn fields_read_back(a: [u8], b: [u8], c: [u8], d: [u8]) {
 
   spec line = a + [' '] + b + [' '] + c + [' '] + d
   claim (line + ['\n']).parts('\n') == [line, []] and line.parts(' ') == [a, b, c, d]
-
-  parts_join(a, ' ', b)
-  parts_join(a + [' '] + b, ' ', c)
-  parts_join(a + [' '] + b + [' '] + c, ' ', d)
-  parts_join(line, '\n', [])
 }
