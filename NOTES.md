@@ -9,10 +9,15 @@
 - **May a frame wait for a rebuild?** Here it does, until its deadline. A rebuild starts with the
   first frame after a crash, and if it's quick, that frame gets the rebuilt library's answer. So a
   crash between two frames may never show in the output.
+- **May old frames be answered?** Each frame waits out its own deadline while the library is hung,
+  so a camera that's faster than that builds a backlog. Once the library is back, those old frames
+  get `ok` masks, which show where people were and not where they are. Frames carry no time, so the
+  bridge can't tell. The planner has to check the frame's number against the camera's.
 - **Should the bridge kill a library that hangs?** The spec only speaks of crashes, so it doesn't.
   That's safe, since every cell stays occupied, but the robots may wait until someone steps in.
 - **What if the background can't be learned at the start?** The grid's size comes from that file,
-  so there's no mask to publish. The bridge exits, having published nothing.
+  so there's no mask to publish. The bridge exits, having published nothing. The deadline doesn't
+  apply to that first load, so if it hangs, the bridge waits.
 - **Which formats do the camera and the planner use?** The spec gives none, so README.md defines
   lines of text. "Unused trailing bits" is taken to mean the end of the mask, and not of each row.
 
@@ -37,6 +42,7 @@
   it's being rebuilt, it isn't killed.
 - The library's process has a supervisor as its parent. If that's killed, there can be no rebuild,
   and the bridge exits with 101.
+- A frame's deadline starts once the bridge has read it, so time spent waiting its turn doesn't count.
 - No frame is skipped. If frames come faster than they're answered, they wait their turn, and the
   planner can tell a mask's age only by its frame number.
 - A cell that's farther away than its background, as when a pallet has gone, is occupied too.

@@ -41,27 +41,48 @@ Unused bits at the end are 0. With any status but `ok`, every cell is occupied.
 | `bad-answer` | The library's answer was malformed, as when an unused bit is set. |
 
 It exits with 0 at the end of its input, with 2 for a wrong option, a bad background file or input
-that it can't read, with 3 if it can't write a mask, and with 101 if the library crashes while it
-first loads the file. The planner should treat the floor as occupied whenever masks stop coming.
+that it can't read, and with 3 if it can't write a mask. It doesn't wait for a hung library before
+it exits. It exits with 101 if the library crashes while it first loads the file, or if the process
+that restarts the library is killed. The planner should treat the floor as occupied whenever masks
+stop coming.
 
 ## What's proved
 
-These hold whatever the library answers, and if it doesn't answer at all.
+These hold for any input, whatever the library answers, and if it doesn't answer at all.
 
-- A cell is free only if the library said so when it was asked about that same frame. So with no
-  answer, because the library is down, late or being rebuilt, every cell is occupied.
+- The nth line of output has the number n, and is the mask for the nth line of input. If the bridge
+  reaches the end of its input and exits with 0, every line has had exactly one mask, even a last
+  one that was cut off. Apart from `--help`, nothing else goes to standard output.
+- Each line of output has four fields. It gives the grid's size, and its hex decodes to exactly the
+  mask, which has one bit for each cell, no spare byte, and zeros in its unused bits.
+- A cell is free in that line only if the library said so when it was asked about that same frame.
+  So with no answer, because the library is down, late or being rebuilt, every cell is occupied.
 - A mask marked `ok` is exactly the library's answer. Any other has every cell occupied.
-- Every mask has one bit for each cell of the grid, no spare byte, and zeros in its unused bits.
-- A line is only accepted if it has the grid's size and one depth for each cell, and the frame has
-  those depths in order. Any other line has every cell occupied, and never reaches the library.
-- The bridge publishes nothing but the line for each frame's mask.
+- A line is accepted exactly when it has the grid's size, one depth for each cell and its line end,
+  and the frame has those depths in order. Any other line has every cell occupied, and never reaches
+  the library.
+- An accepted frame is offered to the library just once. If that call returns a well-formed mask in
+  time, it's published as `ok`.
+- Splitting the input, reading a frame and making a mask's line never go out of range or overflow.
+
+## Where the proofs stop
+
+- **At the library.** Nothing is proved about the C code, including that it reports the right grid,
+  puts cells in row order and frees only those that match the background. The proofs trust Stet's
+  runtime to give each call its own answer, and to rebuild the model after a crash.
+- **At time and memory.** They don't say how soon a mask is published, or that the bridge keeps
+  running. A line may be of any length, so one that never ends would use up its memory.
 
 ## What's only checked or tested
 
-The size of each mask that the library returns is checked on every call.
+The size of each mask that the library returns is checked on every call. These are only tested:
 
-Nothing is proved about the C code, including that it reports the right grid and puts cells in row
-order. It runs in a sandbox, and is tested against a plain version of the rules above. These are
-only tested too: that good frames get an `ok`, splitting the input into lines, reading a size such as
-`4x3`, writing a mask's line, the deadline, and carrying on after a crash. For the last two,
-test/crashes.py kills and stalls the real library under the built program.
+| What | How |
+|-|-|
+| The library's answers | test/learning.py compares them with a plain version of the rules above. |
+| The library's use of memory | test/library.sh runs it under sanitizers, with damaged files and failed allocations. |
+| Carrying on after a crash | test/crashes.py kills the real library under the built program. |
+| A long hang, and the masks around it | test/hangs.py stops the library under a stream of frames that all differ. |
+| The deadline, and its default | src/main.tests checks it to the millisecond in simulated time, and test/deadlines.py on the real clock. |
+| Exit codes, even with the library hung | src/main.tests, test/run.sh and test/exits.py. A crash during the first load isn't tested. |
+| Which status a fault gets, and that a mask doesn't wait for the next frame | src/bridge.tests and src/main.tests. |
