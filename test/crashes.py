@@ -5,7 +5,7 @@ import random
 import signal
 import time
 
-from driver import Bridge, frame_line, run_tests, save, stall_rebuilds
+from driver import Bridge, frame_line, link, run_tests, save, stall_rebuilds
 
 EMPTY = "3x1 3000 3000 1000\n"
 PERSON = "3x1 3000 1300 1000\n"
@@ -134,6 +134,17 @@ def test_cells_are_free_again_once_a_damaged_file_is_replaced():
         bridge.crash_library()
         bridge.expect(EMPTY, DOWN)
         save("floor", EMPTY)
+        bridge.expect(PERSON, "ok 3x1 40")
+
+
+def test_the_library_is_rebuilt_after_a_link_to_its_file_is_pointed_elsewhere():
+    save("monday", EMPTY)
+    save("tuesday", EMPTY)
+    link("current", "monday")
+    with Bridge("current") as bridge:
+        bridge.expect(EMPTY, "ok 3x1 00")
+        link("current", "tuesday")
+        bridge.crash_library()
         bridge.expect(PERSON, "ok 3x1 40")
 
 

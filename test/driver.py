@@ -17,6 +17,12 @@ def save(path, text):
     os.replace(f"{path}.new", path)
 
 
+def link(path, target):
+    """Makes the path a symbolic link, in place of any file or link that's there."""
+    os.symlink(target, f"{path}.new")
+    os.replace(f"{path}.new", path)
+
+
 def stall_rebuilds(path):
     """Puts a named pipe in place of the saved file, so that a rebuild waits for its contents."""
     os.remove(path)
