@@ -59,13 +59,13 @@ def run_tests(names):
 
 
 class Bridge:
-    def __init__(self, *arguments, deadline="1m"):
-        """With a deadline of None, the program uses its default."""
+    def __init__(self, *arguments, deadline="1m", **settings):
+        """With a deadline of None, the program uses its default. The settings are for Popen."""
         self.received = 0
         options = ["--deadline", deadline] if deadline else []
         self.process = subprocess.Popen(
             [os.environ["PROGRAM"], *options, *arguments],
-            stdin=subprocess.PIPE, stdout=subprocess.PIPE, text=True)
+            stdin=subprocess.PIPE, stdout=subprocess.PIPE, text=True, **settings)
 
     def __enter__(self):
         return self

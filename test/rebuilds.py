@@ -1,0 +1,98 @@
+#!/usr/bin/env python3
+"""Names the saved file in many ways, changes the files, links and folders around it at random, and
+checks which file each rebuild learns from."""
+import itertools
+import os
+import random
+import shutil
+import tempfile
+
+from driver import Bridge, frame_line, link, save
+
+FLOOR, RACK = 3000, 1000
+EMPTY = frame_line(16, 1, [FLOOR] * 16)
+DOWN = "down 16x1 ffff"
+
+# The saved file is scans/floor. These are the folder that the bridge starts in, and its name there.
+NAMES = [
+    (".", "scans/floor"), (".", "{top}/scans/floor"), ("scans", "floor"), ("scans", "../to_file"),
+    (".", "to_file"), (".", "to_folder/floor"), (".", "{top}/to_links"), ("to_folder", "floor"),
+]
+LINKS = {"to_file": "scans/floor", "to_folder": "scans", "to_links": "to_folder/floor"}
+
+serial_numbers = itertools.count(1)
+
+
+def new_scan():
+    """Its racks spell a new number in binary, so the mask for EMPTY shows which scan was learned."""
+    bits = f"{next(serial_numbers):016b}"
+    return frame_line(16, 1, [RACK if bit == "1" else FLOOR for bit in bits])
+
+
+def answer_from(path):
+    bits = "".join("1" if int(word) == RACK else "0" for word in open(path).read().split()[1:])
+    return f"ok 16x1 {int(bits, 2):04x}"
+
+
+def remove(path):
+    if os.path.isdir(path) and not os.path.islink(path):
+        shutil.rmtree(path)
+    elif os.path.lexists(path):
+        os.remove(path)
+
+
+def put_new(path, is_folder):
+    remove(path)
+    if is_folder:
+        os.mkdir(path)
+    save(f"{path}/floor" if is_folder else path, new_scan())
+
+
+def change_something(rng, top):
+    """Removes a file, a folder or a link, replaces it, or links it elsewhere. Returns what it did."""
+    name = rng.choice(["scans", *LINKS] + ["scans/floor"] * os.path.isdir("scans"))
+    is_folder = name in ("scans", "to_folder")
+    change = rng.choice(["remove", "replace", "link"])
+    remove(name)
+    if change == "replace":
+        put_new(name, is_folder)
+    elif change == "link":
+        target = f"{top}/other{next(serial_numbers)}"
+        put_new(target, is_folder)
+        link(name, target)
+    return f"{change} {name}"
+
+
+def check_history(rng, top, folder, name):
+    saved = f"{top}/scans/floor"
+    put_new("scans", is_folder=True)
+    for path, target in LINKS.items():
+        link(path, target)
+
+    with open("log", "w") as log, Bridge(name, cwd=folder, stderr=log) as bridge:
+        history = [f"start with {name} in {folder}"]
+        expected = answer_from(saved)
+        bridge.expect(EMPTY, expected)
+
+        for is_last in (False, False, False, True):
+            if is_last:  # Whatever came before, it's enough to put a file where the first one was.
+                put_new("scans", is_folder=True)
+                history.append("replace scans")
+            else:
+                history.append(change_something(rng, top))
+
+            if expected != DOWN:  # While the library is down, each frame tries a rebuild anyway.
+                bridge.crash_library()
+
+            # Links are followed once, at the start. So only what's now at `saved` counts.
+            is_there = os.path.isfile(saved) and os.path.realpath(saved) == saved
+            expected = answer_from(saved) if is_there else DOWN
+            assert bridge.ask(EMPTY) == expected, history
+
+
+rng = random.Random(1)
+start = os.path.realpath(".")
+for folder, name in NAMES * 20:
+    top = tempfile.mkdtemp(dir=start)
+    os.chdir(top)
+    check_history(rng, top, folder, name.format(top=top))
