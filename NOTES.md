@@ -32,6 +32,9 @@
 
 ## Other rules that a user would notice
 - A rebuild reads the file as it is then. Until a crash or a restart, a change to it has no effect.
+- The file's name is followed once, at the start, through any links. A rebuild reads the place that
+  it led to then, and warns on standard error if it now leads elsewhere. If that place is empty, or
+  has itself become a link, the rebuild fails.
 - If a rebuild fails, as when the file is missing or damaged, each later frame tries it again.
 - The grid is fixed at the start. If a rebuild finds another size, every frame is `wrong-size` until
   the bridge is restarted.

@@ -82,6 +82,7 @@ The size of each mask that the library returns is checked on every call. These a
 | The library's answers | test/learning.py compares them with a plain version of the rules above. |
 | The library's use of memory | test/library.sh runs it under sanitizers, with damaged files and failed allocations. |
 | Carrying on after a crash | test/crashes.py kills the real library under the built program. |
+| Which file a rebuild reads | test/rebuilds.py changes the files, links and folders around it at random. |
 | A long hang, and the masks around it | test/hangs.py stops the library under a stream of frames that all differ. |
 | The deadline, and its default | src/main.tests checks it to the millisecond in simulated time, and test/deadlines.py on the real clock. |
 | Exit codes, even with the library hung | src/main.tests, test/run.sh and test/exits.py. A crash during the first load isn't tested. |

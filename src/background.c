@@ -2,11 +2,24 @@
 // files: floorbg
 // cc: -Ifloorbg floorbg/floorbg.c
 #include <errno.h>
+#include <limits.h>
 #include <stdio.h>
+#include <stdlib.h>
 #include <string.h>
 #include <unistd.h>
 #include "floorbg.h"
 #include "stet.h"
+
+static StetOutcome background_locate(Text name, StetOutcome ok(SavedFile result)) {
+  char real_path[PATH_MAX];
+  if (!realpath(name.data, real_path)) return stet_fail("%s", strerror(errno));
+  return ok((SavedFile){.name = name, .real_path = stet_bytes(real_path, strlen(real_path))});
+}
+
+static bool leads_elsewhere(const char *name, const char *real_path) {
+  char now[PATH_MAX];
+  return realpath(name, now) && strcmp(now, real_path) != 0;
+}
 
 // The sandbox grants the file that had this path when the process started. If the file was missing
 // then, or has been replaced since, this process can never open it, though the user may read it.
@@ -14,12 +27,19 @@ static bool needs_new_process(const char *path, int error) {
   return error == EACCES && access(path, R_OK) == 0;
 }
 
-static StetOutcome background_Model_load(Text path, uint16_t tolerance, StetOutcome ok(Model *result)) {
-  FILE *file = fopen(path.data, "rb");
+static StetOutcome background_Model_load(SavedFile saved, uint16_t tolerance, StetOutcome ok(Model *result)) {
+  // This copy ends with a zero byte.
+  const char *path = stet_text((const char *)saved.real_path.data, saved.real_path.size).data;
+  if (leads_elsewhere(saved.name.data, path)) {
+    fprintf(stderr, "%s now leads to another file, which isn't read until the bridge is restarted\n",
+            saved.name.data);
+  }
+
+  FILE *file = fopen(path, "rb");
   if (!file) {
     int error = errno;
     // Ending counts as a crash, so the rebuild starts again in a process that's granted the new file.
-    if (needs_new_process(path.data, error)) _exit(1);
+    if (needs_new_process(path, error)) _exit(1);
     return stet_fail("%s", strerror(error));
   }
 

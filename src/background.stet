@@ -7,11 +7,17 @@ import ./grid { Grid }
 // The learned background, which stays in the library's memory.
 pub foreign type Model
 
+// `real_path` is where the name led at the start, and is absolute, with no links in it. The
+// library's sandbox lets it read only that place, even if the name later leads somewhere else.
+pub data SavedFile { name: Text, real_path: List<u8> }
+
 pub data WrongSize {}
 
 pub port Background {
+  locate(file: grants.Readable) readonly -> SavedFile fails glue.LibraryError
+
   // Depths that are no more than `tolerance` millimeters apart count as the same.
-  Model.load(file: grants.Readable, tolerance: u16) -> Model fails glue.LibraryError
+  Model.load(file: SavedFile, tolerance: u16) -> Model fails glue.LibraryError
 
   Model.grid(self) readonly -> Grid
 

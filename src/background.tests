@@ -1,8 +1,12 @@
 // These tests call the real C code, in its sandbox.
 
+fn load(file: grants.Readable, tolerance: u16 = 50) -> Model {
+  Model.load(Background.locate(file), tolerance)
+}
+
 // The aisle has a rack along its first row, and a pallet in its last cell.
 fn load_aisle(tolerance: u16 = 50) -> Model {
-  Model.load(grants.readable("testdata/aisle.txt"), tolerance)
+  load(grants.readable("testdata/aisle.txt"), tolerance)
 }
 
 test "the grid's size comes from the saved file" {
@@ -10,20 +14,20 @@ test "the grid's size comes from the saved file" {
 }
 
 test "a file with no scans is refused" {
-  expect Model.load(grants.readable("testdata/empty.txt"), 50) fails glue.LibraryError {
+  expect load(grants.readable("testdata/empty.txt")) fails glue.LibraryError {
     message: "the file has no scans",
   }
 }
 
 test "scans of different sizes are refused" {
-  expect Model.load(grants.readable("testdata/two_sizes.txt"), 50) fails glue.LibraryError {
+  expect load(grants.readable("testdata/two_sizes.txt")) fails glue.LibraryError {
     message: "line 2: the size isn't the same as the first scan's",
   }
 }
 
 test "a file that was cut off in its last depth is refused" {
   message = "line 2: the line has no end, so the file may have been cut off"
-  expect Model.load(grants.readable("testdata/cut_off.txt"), 50) fails glue.LibraryError(error)
+  expect load(grants.readable("testdata/cut_off.txt")) fails glue.LibraryError(error)
     and error.message == message
 }
 

@@ -37,7 +37,7 @@ type Failure = read_failed(io.Error) | write_failed(io.Error)
 
 // After a crash, the model's next use starts a new library and loads the file again.
 fn load_model(options: Options) -> Model {
-  file = grants.readable(options.background.path())
+  file = Background.locate(grants.readable(options.background.path()))
   reopen.after_crash(() => Model.load(file, options.tolerance))
 }
 

@@ -5,7 +5,7 @@ import random
 import signal
 import time
 
-from driver import Bridge, frame_line, link, run_tests, save, stall_rebuilds
+from driver import Bridge, frame_line, link, run_tests, save, stall_rebuilds, wait_until
 
 EMPTY = "3x1 3000 3000 1000\n"
 PERSON = "3x1 3000 1300 1000\n"
@@ -141,11 +141,14 @@ def test_the_library_is_rebuilt_after_a_link_to_its_file_is_pointed_elsewhere():
     save("monday", EMPTY)
     save("tuesday", EMPTY)
     link("current", "monday")
-    with Bridge("current") as bridge:
+    with open("log", "w") as log, Bridge("current", stderr=log) as bridge:
         bridge.expect(EMPTY, "ok 3x1 00")
         link("current", "tuesday")
         bridge.crash_library()
         bridge.expect(PERSON, "ok 3x1 40")
+        wait_until(lambda: "current now leads to another file" in open("log").read())
+
+    assert open("log").read().count("now leads to") == 1, "the first load had nothing to warn of"
 
 
 run_tests(globals())
