@@ -1,6 +1,11 @@
 # Notes
 
 ## Open questions about the spec
+- **How is a finished background file told from one that's still being written?** It isn't, if it
+  stops at a line end. While the library is down, each frame tries a rebuild, so a file that's
+  recorded in place is learned from its first scan alone. Anyone who stood in that scan becomes
+  floor, and their cell is `ok` and free until the next crash or restart. README.md says to save by
+  a rename. A count of scans or an end mark in the file would close this, but changes its format.
 - **Does the planner have its own map of the racks?** The library marks what differs from the
   background, so a rack that stands where it always does is published as free. The mask says where
   people may be, and not where a robot fits.
@@ -9,15 +14,23 @@
 - **May a frame wait for a rebuild?** Here it does, until its deadline. A rebuild starts with the
   first frame after a crash, and if it's quick, that frame gets the rebuilt library's answer. So a
   crash between two frames may never show in the output.
-- **May old frames be answered?** Each frame waits out its own deadline while the library is hung,
-  so a camera that's faster than that builds a backlog. Once the library is back, those old frames
-  get `ok` masks, which show where people were and not where they are. Frames carry no time, so the
-  bridge can't tell. The planner has to check the frame's number against the camera's.
+- **May old frames be answered?** Each frame waits out its own deadline while the library is hung
+  or being rebuilt, so a camera that's faster than that builds a backlog. Once the library is back,
+  those old frames get `ok` masks, which show where people were and not where they are. At 30 frames
+  a second, with 100 scans of 640x480 to learn, one crash gives masks that are about 4 seconds old.
+  Frames carry no time, so the planner has to check the frame's number against the camera's. The
+  alternative is to publish `late` at once while an earlier frame is still unanswered.
 - **Should the bridge kill a library that hangs?** The spec only speaks of crashes, so it doesn't.
   That's safe, since every cell stays occupied, but the robots may wait until someone steps in.
 - **What if the background can't be learned at the start?** The grid's size comes from that file,
   so there's no mask to publish. The bridge exits, having published nothing. The deadline doesn't
   apply to that first load, so if it hangs, the bridge waits.
+- **Should a rebuild follow a link that has been pointed at a new file?** It doesn't, since the
+  library's sandbox can read only the first one. If that has been deleted, every cell is occupied
+  until it's put back or the bridge is restarted.
+- **Should a scan with no reading count toward a cell's median?** It does, as a depth of 0, which
+  pulls the background toward the camera. Scans of 0, 0, 2960, 2990 and 3000 give 2960, so 2915 is
+  free and 3020 isn't. Leaving the zeros out would give 2990.
 - **Which formats do the camera and the planner use?** The spec gives none, so README.md defines
   lines of text. "Unused trailing bits" is taken to mean the end of the mask, and not of each row.
 
@@ -36,8 +49,8 @@
   it led to then, and warns on standard error if it now leads elsewhere. If that place is empty, or
   has itself become a link, the rebuild fails.
 - If a rebuild fails, as when the file is missing or damaged, each later frame tries it again.
-- The grid is fixed at the start. If a rebuild finds another size, every frame is `wrong-size` until
-  the bridge is restarted.
+- The grid is fixed at the start. If a rebuild finds another size, every frame is `wrong-size`, with
+  nothing on standard error. Putting the right file back has no effect until a crash or a restart.
 - While the library is hung, each frame is still offered to it, and is `late`. Killing its process
   starts a rebuild. The runtime does that itself once about 250 frames are stuck in the library and
   10 more seconds have passed, which is about 36 seconds of steady frames at the default deadline.

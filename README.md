@@ -27,6 +27,10 @@ of its depths there, provided that more than half of them are within the toleran
 free if its depth is within the tolerance of its background. With no reading, or no background, it's
 occupied. `--tolerance MM` is 50 by default.
 
+**To change that file,** write the new one under another name, rename it over the old, and restart
+the bridge. Never record into it in place. A rebuild could read just the first scans, and take a
+person in them for the floor.
+
 **Each frame gets one line of output:** its number, a status, the grid's size and the mask in hex.
 The mask has a bit for each cell, in row order from the top bit of the first byte, and 1 is occupied.
 Unused bits at the end are 0. With any status but `ok`, every cell is occupied.
@@ -71,7 +75,8 @@ These hold for any input, whatever the library answers, and if it doesn't answer
   puts cells in row order and frees only those that match the background. The proofs trust Stet's
   runtime to give each call its own answer, and to rebuild the model after a crash.
 - **At time and memory.** They don't say how soon a mask is published, or that the bridge keeps
-  running. A line may be of any length, so one that never ends would use up its memory.
+  running. After a slow rebuild, an `ok` mask may be for a frame that's seconds old. A line may be
+  of any length, so one that never ends would use up its memory.
 
 ## What's only checked or tested
 
