@@ -5,7 +5,7 @@ import random
 import signal
 import time
 
-from driver import Bridge, frame_line, link, run_tests, save, stall_rebuilds, wait_until
+from driver import Bridge, frame_line, link, overwrite, run_tests, save, stall_rebuilds, wait_until
 
 EMPTY = "3x1 3000 3000 1000\n"
 PERSON = "3x1 3000 1300 1000\n"
@@ -98,6 +98,18 @@ def test_the_rebuild_reads_the_saved_file():
         bridge.expect(EMPTY, "ok 3x1 20")
 
 
+def test_a_person_in_a_new_recording_doesnt_become_floor():
+    floor, person = "2x1 3000 3000\n" * 3, "2x1 1250 3000\n"
+    save("floor", floor)
+    with Bridge("floor") as bridge:
+        bridge.expect(person, "ok 2x1 80")
+        overwrite("floor", person)
+        bridge.crash_library()
+        bridge.expect(person, "down 2x1 c0")
+        overwrite("floor", floor)
+        bridge.expect(person, "ok 2x1 80")
+
+
 def test_a_rebuild_with_another_grid_frees_no_cell():
     with start() as bridge:
         turned = "1x3 3000 3000 1000\n"
@@ -113,8 +125,7 @@ def test_every_cell_is_occupied_until_a_damaged_file_is_mended():
         bridge.crash_library()
         for _ in range(3):
             bridge.expect(EMPTY, DOWN)
-        with open("floor", "w") as file:
-            file.write(EMPTY)
+        overwrite("floor", EMPTY)
         bridge.expect(PERSON, "ok 3x1 40")
 
 

@@ -17,6 +17,12 @@ def save(path, text):
     os.replace(f"{path}.new", path)
 
 
+def overwrite(path, text):
+    """Writes into the file in place, as a recorder might."""
+    with open(path, "w") as file:
+        file.write(text)
+
+
 def link(path, target):
     """Makes the path a symbolic link, in place of any file or link that's there."""
     os.symlink(target, f"{path}.new")
