@@ -1,6 +1,6 @@
 #!/usr/bin/env python3
 """Names the saved file in many ways, changes the files, links and folders around it at random, and
-checks which file each rebuild learns from."""
+checks which file each rebuild reads, and that none learns a new background."""
 import itertools
 import os
 import random
@@ -41,31 +41,32 @@ def remove(path):
         os.remove(path)
 
 
-def put_new(path, is_folder):
+def put(path, is_folder, scan):
     remove(path)
     if is_folder:
         os.mkdir(path)
-    save(f"{path}/floor" if is_folder else path, new_scan())
+    save(f"{path}/floor" if is_folder else path, scan)
 
 
-def change_something(rng, top):
+def change_something(rng, top, learned):
     """Removes a file, a folder or a link, replaces it, or links it elsewhere. Returns what it did."""
     name = rng.choice(["scans", *LINKS] + ["scans/floor"] * os.path.isdir("scans"))
     is_folder = name in ("scans", "to_folder")
     change = rng.choice(["remove", "replace", "link"])
+    scan = rng.choice([learned, new_scan()])
     remove(name)
     if change == "replace":
-        put_new(name, is_folder)
+        put(name, is_folder, scan)
     elif change == "link":
         target = f"{top}/other{next(serial_numbers)}"
-        put_new(target, is_folder)
+        put(target, is_folder, scan)
         link(name, target)
     return f"{change} {name}"
 
 
 def check_history(rng, top, folder, name):
-    saved = f"{top}/scans/floor"
-    put_new("scans", is_folder=True)
+    saved, learned = f"{top}/scans/floor", new_scan()
+    put("scans", is_folder=True, scan=learned)
     for path, target in LINKS.items():
         link(path, target)
 
@@ -75,18 +76,18 @@ def check_history(rng, top, folder, name):
         bridge.expect(EMPTY, expected)
 
         for is_last in (False, False, False, True):
-            if is_last:  # Whatever came before, it's enough to put a file where the first one was.
-                put_new("scans", is_folder=True)
+            if is_last:  # Whatever came before, it's enough to put the first file back where it was.
+                put("scans", is_folder=True, scan=learned)
                 history.append("replace scans")
             else:
-                history.append(change_something(rng, top))
+                history.append(change_something(rng, top, learned))
 
             if expected != DOWN:  # While the library is down, each frame tries a rebuild anyway.
                 bridge.crash_library()
 
             # Links are followed once, at the start. So only what's now at `saved` counts.
             is_there = os.path.isfile(saved) and os.path.realpath(saved) == saved
-            expected = answer_from(saved) if is_there else DOWN
+            expected = answer_from(saved) if is_there and open(saved).read() == learned else DOWN
             assert bridge.ask(EMPTY) == expected, history
 
 
