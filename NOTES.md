@@ -1,11 +1,6 @@
 # Notes
 
 ## Open questions about the spec
-- **How is a finished background file told from one that's still being written?** It isn't, if it
-  stops at a line end. While the library is down, each frame tries a rebuild, so a file that's
-  recorded in place is learned from its first scan alone. Anyone who stood in that scan becomes
-  floor, and their cell is `ok` and free until the next crash or restart. README.md says to save by
-  a rename. A count of scans or an end mark in the file would close this, but changes its format.
 - **Does the planner have its own map of the racks?** The library marks what differs from the
   background, so a rack that stands where it always does is published as free. The mask says where
   people may be, and not where a robot fits.
@@ -42,15 +37,15 @@
 5. A crash of the library doesn't stop the bridge. Every frame still gets its mask, in order, and
    cells are free again once the library has been rebuilt from the saved file.
 6. The library never calls a cell free if it differs from the background, or can't be seen.
+7. A frame that's `ok` has the same mask before and after any crash, whatever happens to the file.
 
 ## Other rules that a user would notice
-- A rebuild reads the file as it is then. Until a crash or a restart, a change to it has no effect.
+- Until a crash or a restart, a change to the file has no effect. A rebuild needs the very same
+  bytes, so even other line ends, or the same scans in another order, are a change.
 - The file's name is followed once, at the start, through any links. A rebuild reads the place that
   it led to then, and warns on standard error if it now leads elsewhere. If that place is empty, or
   has itself become a link, the rebuild fails.
-- If a rebuild fails, as when the file is missing or damaged, each later frame tries it again.
-- The grid is fixed at the start. If a rebuild finds another size, every frame is `wrong-size`, with
-  nothing on standard error. Putting the right file back has no effect until a crash or a restart.
+- If a rebuild fails, as when the file is missing, damaged or changed, each later frame tries it again.
 - While the library is hung, each frame is still offered to it, and is `late`. Killing its process
   starts a rebuild. The runtime does that itself once about 250 frames are stuck in the library and
   10 more seconds have passed, which is about 36 seconds of steady frames at the default deadline.

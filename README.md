@@ -28,8 +28,12 @@ free if its depth is within the tolerance of its background. With no reading, or
 occupied. `--tolerance MM` is 50 by default.
 
 **To change that file,** write the new one under another name, rename it over the old, and restart
-the bridge. Never record into it in place. A rebuild could read just the first scans, and take a
-person in them for the floor.
+the bridge. Never record into it in place. A start can't tell a half-recorded file from a finished
+one, so it could read just the first scans, and take a person in them for the floor.
+
+Only a restart takes up a new background. If the library crashes while the file differs from what
+was learned at the start, frames are `down`, and standard error says that the file has changed. They
+are `ok` again once the old contents are back.
 
 **Each frame gets one line of output:** its number, a status, the grid's size and the mask in hex.
 The mask has a bit for each cell, in row order from the top bit of the first byte, and 1 is occupied.
@@ -85,8 +89,9 @@ The size of each mask that the library returns is checked on every call. These a
 | What | How |
 |-|-|
 | The library's answers | test/learning.py compares them with a plain version of the rules above. |
-| The library's use of memory | test/library.sh runs it under sanitizers, with damaged files and failed allocations. |
+| The library's use of memory | test/library.sh runs it under sanitizers, with damaged files and failed allocations, and checks its SHA-256. |
 | Carrying on after a crash | test/crashes.py kills the real library under the built program. |
+| That a crash never changes an `ok` mask | test/contents.py changes what the file holds at random. A rebuild compares its SHA-256 with the start's. |
 | Which file a rebuild reads | test/rebuilds.py changes the files, links and folders around it at random. |
 | A long hang, and the masks around it | test/hangs.py stops the library under a stream of frames that all differ. |
 | The deadline, and its default | src/main.tests checks it to the millisecond in simulated time, and test/deadlines.py on the real clock. |

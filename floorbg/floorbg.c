@@ -9,6 +9,7 @@
 struct floorbg_model {
   unsigned short width, height, tolerance;
   unsigned short *background; /* Each cell's depth, or NO_READING if it couldn't be learned. */
+  unsigned char digest[SHA256_SIZE];
 };
 
 /* The scans that have been read so far. Their depths follow one another in a single array. */
@@ -17,12 +18,17 @@ typedef struct {
   size_t count;
   unsigned short *depths;
   size_t used, capacity;
+  unsigned char digest[SHA256_SIZE]; /* Of the whole file, once that has been read. */
 } scan_list;
 
-/* A file, with the character that comes next in it. */
+/* A file, with the character that comes next in it. It's hashed as it's parsed, since a separate
+ * pass could see other bytes. */
 typedef struct {
   FILE *file;
   int next;
+  unsigned char buffer[4096];
+  size_t at, size;
+  sha256 hash;
 } reader;
 
 const char *floorbg_message(floorbg_status status) {
@@ -36,13 +42,23 @@ const char *floorbg_message(floorbg_status status) {
     case FLOORBG_WRONG_COUNT: return "expected one depth for each cell";
     case FLOORBG_CUT_OFF: return "the line has no end, so the file may have been cut off";
     case FLOORBG_WRONG_SIZE: return "the size isn't the same as the first scan's";
+    case FLOORBG_CHANGED: return "the file has changed";
   }
   return "unknown status";
 }
 
 /* Reading the saved file */
 
-static void advance(reader *in) { in->next = getc(in->file); }
+static void refill(reader *in) {
+  in->at = 0;
+  in->size = fread(in->buffer, 1, sizeof in->buffer, in->file);
+  sha256_add(&in->hash, in->buffer, in->size);
+}
+
+static void advance(reader *in) {
+  if (in->at == in->size) refill(in);
+  in->next = in->at < in->size ? in->buffer[in->at++] : EOF;
+}
 
 static int is_digit(int c) { return c >= '0' && c <= '9'; }
 
@@ -118,6 +134,8 @@ static floorbg_status read_scans(FILE *file, scan_list *scans, unsigned long *li
   reader in;
 
   in.file = file;
+  in.at = in.size = 0;
+  sha256_start(&in.hash);
   advance(&in);
   while (status == FLOORBG_OK && in.next != EOF) status = read_scan(&in, scans);
 
@@ -127,6 +145,7 @@ static floorbg_status read_scans(FILE *file, scan_list *scans, unsigned long *li
     *line = (unsigned long)scans->count + 1;
     return status;
   }
+  sha256_finish(&in.hash, scans->digest);
   return scans->count > 0 ? FLOORBG_OK : FLOORBG_NO_SCANS;
 }
 
@@ -181,17 +200,21 @@ static floorbg_status learn(const scan_list *scans, unsigned short tolerance,
   model->height = scans->height;
   model->tolerance = tolerance;
   model->background = background;
+  memcpy(model->digest, scans->digest, SHA256_SIZE);
   *learned = model;
   return FLOORBG_OK;
 }
 
-floorbg_status floorbg_load(FILE *file, unsigned short tolerance, floorbg_model **model,
-                            unsigned long *line) {
-  scan_list scans = {0, 0, 0, NULL, 0, 0};
+floorbg_status floorbg_load(FILE *file, unsigned short tolerance, const unsigned char *digest,
+                            floorbg_model **model, unsigned long *line) {
+  scan_list scans = {0, 0, 0, NULL, 0, 0, {0}};
   floorbg_status status;
 
   *line = 0;
   status = read_scans(file, &scans, line);
+  if (status == FLOORBG_OK && digest && memcmp(scans.digest, digest, SHA256_SIZE) != 0) {
+    status = FLOORBG_CHANGED;
+  }
   if (status == FLOORBG_OK) status = learn(&scans, tolerance, model);
   free(scans.depths);
   return status;
@@ -205,6 +228,8 @@ void floorbg_free(floorbg_model *model) {
 unsigned short floorbg_width(const floorbg_model *model) { return model->width; }
 
 unsigned short floorbg_height(const floorbg_model *model) { return model->height; }
+
+const unsigned char *floorbg_digest(const floorbg_model *model) { return model->digest; }
 
 /* Comparing */
 

@@ -10,6 +10,8 @@
 #include <stddef.h>
 #include <stdio.h>
 
+#include "sha256.h"
+
 typedef struct floorbg_model floorbg_model;
 
 typedef enum {
@@ -21,7 +23,8 @@ typedef enum {
   FLOORBG_BAD_DEPTH,
   FLOORBG_WRONG_COUNT,
   FLOORBG_CUT_OFF,
-  FLOORBG_WRONG_SIZE
+  FLOORBG_WRONG_SIZE,
+  FLOORBG_CHANGED
 } floorbg_status;
 
 const char *floorbg_message(floorbg_status status);
@@ -29,15 +32,20 @@ const char *floorbg_message(floorbg_status status);
 /* Learns the background from a file of scans of the empty floor, with one on each line, as in
  * "2x1 3000 1200". Two depths count as the same if they're no more than `tolerance` apart.
  *
+ * Unless `digest` is NULL, the bytes that are read must have that SHA-256, or nothing is learned.
+ *
  * On success, sets *model, which the caller frees with floorbg_free. On failure, sets *line to the
  * line at fault, or to 0 if no line is. */
-floorbg_status floorbg_load(FILE *file, unsigned short tolerance, floorbg_model **model,
-                            unsigned long *line);
+floorbg_status floorbg_load(FILE *file, unsigned short tolerance, const unsigned char *digest,
+                            floorbg_model **model, unsigned long *line);
 
 void floorbg_free(floorbg_model *model);
 
 unsigned short floorbg_width(const floorbg_model *model);
 unsigned short floorbg_height(const floorbg_model *model);
+
+/* The SHA-256 of the bytes that the model was learned from. */
+const unsigned char *floorbg_digest(const floorbg_model *model);
 
 /* The number of bytes in a mask for this model's grid. */
 size_t floorbg_mask_size(const floorbg_model *model);

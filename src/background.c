@@ -1,8 +1,9 @@
 // Connects background.stet to the floorbg library.
 // files: floorbg
-// cc: -Ifloorbg floorbg/floorbg.c
+// cc: -Ifloorbg floorbg/floorbg.c floorbg/sha256.c
 #include <errno.h>
 #include <limits.h>
+#include <stdatomic.h>
 #include <stdio.h>
 #include <stdlib.h>
 #include <string.h>
@@ -10,11 +11,9 @@
 #include "floorbg.h"
 #include "stet.h"
 
-static StetOutcome background_locate(Text name, StetOutcome ok(SavedFile result)) {
-  char real_path[PATH_MAX];
-  if (!realpath(name.data, real_path)) return stet_fail("%s", strerror(errno));
-  return ok((SavedFile){.name = name, .real_path = stet_bytes(real_path, strlen(real_path))});
-}
+// The model that `learn` made, until the `load` that follows takes it. So the start reads the file
+// just once, and only a new process has to read it again.
+static floorbg_model *_Atomic first_model;
 
 static bool leads_elsewhere(const char *name, const char *real_path) {
   char now[PATH_MAX];
@@ -27,30 +26,69 @@ static bool needs_new_process(const char *path, int error) {
   return error == EACCES && access(path, R_OK) == 0;
 }
 
-static StetOutcome background_Model_load(SavedFile saved, uint16_t tolerance, StetOutcome ok(Model *result)) {
-  // This copy ends with a zero byte.
-  const char *path = stet_text((const char *)saved.real_path.data, saved.real_path.size).data;
-  if (leads_elsewhere(saved.name.data, path)) {
-    fprintf(stderr, "%s now leads to another file, which isn't read until the bridge is restarted\n",
-            saved.name.data);
-  }
-
+// Returns NULL, with errno set, if it can't.
+static FILE *open_saved_file(const char *path) {
   FILE *file = fopen(path, "rb");
-  if (!file) {
-    int error = errno;
-    // Ending counts as a crash, so the rebuild starts again in a process that's granted the new file.
-    if (needs_new_process(path, error)) _exit(1);
-    return stet_fail("%s", strerror(error));
-  }
+  int error = errno;
+  // Ending counts as a crash, so the rebuild starts again in a process that's granted the new file.
+  if (!file && needs_new_process(path, error)) _exit(1);
+  errno = error;
+  return file;
+}
+
+static StetOutcome fail_to_load(floorbg_status status, unsigned long line) {
+  if (line == 0) return stet_fail("%s", floorbg_message(status));
+  return stet_fail("line %lu: %s", line, floorbg_message(status));
+}
+
+static StetOutcome background_learn(Text name, uint16_t tolerance, StetOutcome ok(Learned result)) {
+  char path[PATH_MAX];
+  FILE *file = realpath(name.data, path) ? open_saved_file(path) : NULL;
+  if (!file) return stet_fail("%s", strerror(errno));
 
   floorbg_model *model;
   unsigned long line;
-  floorbg_status status = floorbg_load(file, tolerance, &model, &line);
+  floorbg_status status = floorbg_load(file, tolerance, NULL, &model, &line);
+  fclose(file);
+  if (status != FLOORBG_OK) return fail_to_load(status, line);
+
+  Learned learned = {
+    .name = name,
+    .real_path = stet_bytes(path, strlen(path)),
+    .digest = stet_bytes(floorbg_digest(model), SHA256_SIZE),
+    .tolerance = tolerance,
+  };
+  floorbg_free(atomic_exchange(&first_model, model));
+  return ok(learned);
+}
+
+// Learned's type guarantees the size of its digest.
+static StetOutcome background_Model_load(Learned learned, StetOutcome ok(Model *result)) {
+  floorbg_model *model = atomic_exchange(&first_model, NULL);
+  if (model) return ok((Model *)model);
+
+  // This copy ends with a zero byte.
+  const char *path = stet_text((const char *)learned.real_path.data, learned.real_path.size).data;
+  if (leads_elsewhere(learned.name.data, path)) {
+    fprintf(stderr, "%s now leads to another file, which isn't read until the bridge is restarted\n",
+            learned.name.data);
+  }
+
+  FILE *file = open_saved_file(path);
+  if (!file) return stet_fail("%s", strerror(errno));
+
+  unsigned long line;
+  floorbg_status status = floorbg_load(file, learned.tolerance, learned.digest.data, &model, &line);
   fclose(file);
 
   if (status == FLOORBG_OK) return ok((Model *)model);
-  if (line == 0) return stet_fail("%s", floorbg_message(status));
-  return stet_fail("line %lu: %s", line, floorbg_message(status));
+
+  // A file that's damaged has changed too, since it was good at the start.
+  if (status != FLOORBG_NO_MEMORY && status != FLOORBG_READ_FAILED) {
+    fprintf(stderr, "%s: the file has changed, and a restart will learn it%s\n", learned.name.data,
+            status == FLOORBG_CHANGED ? "" : " once it's mended");
+  }
+  return fail_to_load(status, line);
 }
 
 static Grid background_Model_grid(Model *self) {

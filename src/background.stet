@@ -7,17 +7,21 @@ import ./grid { Grid }
 // The learned background, which stays in the library's memory.
 pub foreign type Model
 
-// `real_path` is where the name led at the start, and is absolute, with no links in it. The
-// library's sandbox lets it read only that place, even if the name later leads somewhere else.
-pub data SavedFile { name: Text, real_path: List<u8> }
+// What the background was learned from at the start. `real_path` is where the name led, and is
+// absolute, with no links in it. The library's sandbox lets it read only that place, even if the
+// name later leads somewhere else. `digest` is the SHA-256 of what the file held.
+pub data Learned { name: Text, real_path: List<u8>, digest: List<u8>, tolerance: u16 }
+  where digest.size == 32
 
 pub data WrongSize {}
 
 pub port Background {
-  locate(file: grants.Readable) readonly -> SavedFile fails glue.LibraryError
-
   // Depths that are no more than `tolerance` millimeters apart count as the same.
-  Model.load(file: SavedFile, tolerance: u16) -> Model fails glue.LibraryError
+  learn(file: grants.Readable, tolerance: u16) -> Learned fails glue.LibraryError
+
+  // Right after `learn`, this returns the model that was just learned. After a crash, it learns
+  // that same model again, and fails if the file's contents have changed.
+  Model.load(learned: Learned) -> Model fails glue.LibraryError
 
   Model.grid(self) readonly -> Grid
 

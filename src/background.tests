@@ -1,7 +1,7 @@
 // These tests call the real C code, in its sandbox.
 
 fn load(file: grants.Readable, tolerance: u16 = 50) -> Model {
-  Model.load(Background.locate(file), tolerance)
+  Model.load(Background.learn(file, tolerance))
 }
 
 // The aisle has a rack along its first row, and a pallet in its last cell.

@@ -37,8 +37,8 @@ type Failure = read_failed(io.Error) | write_failed(io.Error)
 
 // After a crash, the model's next use starts a new library and loads the file again.
 fn load_model(options: Options) -> Model {
-  file = Background.locate(grants.readable(options.background.path()))
-  reopen.after_crash(() => Model.load(file, options.tolerance))
+  learned = Background.learn(grants.readable(options.background.path()), options.tolerance)
+  reopen.after_crash(() => Model.load(learned))
 }
 
 // Each mask is written at once, so that none waits in a buffer for the next frame.

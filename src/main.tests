@@ -111,7 +111,7 @@ test "a planner that goes away ends the bridge with 3" with scenarios {
 shared type SlowLibrary {}
 
 SlowLibrary is Background {
-  forward locate, load, grid
+  forward learn, load, grid
 
   fn compare(self, _model: Model, frame: Frame) -> Background.compare {
     Sim.delay(Int(frame.depths[0]))

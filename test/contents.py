@@ -57,12 +57,12 @@ def check_history(rng, width, height):
 
 
 def read_log():
-    with open("log", "rb") as log:
+    with open("log", encoding="utf-8") as log:
         return log.read()
 
 
 def says_it_has_changed(log):
-    return b"the file has changed" in log and b"a restart will learn it" in log
+    return "the file has changed" in log and "a restart will learn it" in log
 
 
 rng = random.Random(1)

@@ -90,12 +90,22 @@ def test_a_crash_in_the_middle_of_a_comparison_frees_no_cell():
         bridge.expect(frames[1], answers[1])
 
 
-def test_the_rebuild_reads_the_saved_file():
+def test_only_a_restart_learns_a_new_background():
     with start() as bridge:
         save("floor", "3x1 3000 3000 3000\n")
         bridge.expect(EMPTY, "ok 3x1 00")
         bridge.crash_library()
+        bridge.expect(EMPTY, DOWN)
+
+    with Bridge("floor") as bridge:
         bridge.expect(EMPTY, "ok 3x1 20")
+
+
+def test_the_start_reads_the_file_just_once():
+    os.mkfifo("pipe")
+    with Bridge("pipe") as bridge:
+        overwrite("pipe", EMPTY)
+        bridge.expect(PERSON, "ok 3x1 40")
 
 
 def test_a_person_in_a_new_recording_doesnt_become_floor():
@@ -115,8 +125,10 @@ def test_a_rebuild_with_another_grid_frees_no_cell():
         turned = "1x3 3000 3000 1000\n"
         save("floor", turned)
         bridge.crash_library()
-        bridge.expect(EMPTY, "wrong-size 3x1 e0")
+        bridge.expect(EMPTY, DOWN)
         bridge.expect(turned, "wrong-size 3x1 e0")
+        save("floor", EMPTY)
+        bridge.expect(PERSON, "ok 3x1 40")
 
 
 def test_every_cell_is_occupied_until_a_damaged_file_is_mended():

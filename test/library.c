@@ -15,13 +15,14 @@ static void *failing_realloc(void *old, size_t size) {
 #define malloc(size) failing_realloc(NULL, size)
 #define realloc failing_realloc
 #include "../floorbg/floorbg.c"
+#include "../floorbg/sha256.c"
 #undef malloc
 #undef realloc
 
 static const char two_scans[] = "3x2 1 20 300 4000 65535 0\n3x2\t1 20 300 4000 65535 0\r\n";
 
-static floorbg_status load(const char *text, size_t size, unsigned short tolerance,
-                           floorbg_model **model) {
+static floorbg_status load_expecting(const unsigned char *digest, const char *text, size_t size,
+                                     unsigned short tolerance, floorbg_model **model) {
   FILE *file = tmpfile();
   floorbg_status status;
   unsigned long line;
@@ -29,10 +30,15 @@ static floorbg_status load(const char *text, size_t size, unsigned short toleran
   assert(file && fwrite(text, 1, size, file) == size);
   rewind(file);
   *model = NULL;
-  status = floorbg_load(file, tolerance, model, &line);
+  status = floorbg_load(file, tolerance, digest, model, &line);
   fclose(file);
   assert((status == FLOORBG_OK) == (*model != NULL));
   return status;
+}
+
+static floorbg_status load(const char *text, size_t size, unsigned short tolerance,
+                           floorbg_model **model) {
+  return load_expecting(NULL, text, size, tolerance, model);
 }
 
 /* With no readings at all, each cell is occupied, whatever was in the mask before. */
@@ -101,6 +107,26 @@ static void test_a_file_with_any_byte_damaged_is_refused_or_safe_to_use(void) {
   }
 }
 
+/* The file is long enough to fill the reader's buffer twice. */
+static void test_a_change_to_any_depth_is_noticed(void) {
+  char scan[16 + 2 * 4200] = "100x42";
+  floorbg_model *first, *model;
+  size_t size, at;
+
+  for (at = 0; at < 4200; at++) strcat(scan, " 7");
+  size = strlen(strcat(scan, "\n"));
+  assert(load(scan, size, 50, &first) == FLOORBG_OK);
+  for (at = strlen("100x42 "); at < size; at += 2) {
+    scan[at] = '8';
+    assert(load_expecting(floorbg_digest(first), scan, size, 50, &model) == FLOORBG_CHANGED);
+    scan[at] = '7';
+  }
+
+  assert(load_expecting(floorbg_digest(first), scan, size, 50, &model) == FLOORBG_OK);
+  floorbg_free(first);
+  floorbg_free(model);
+}
+
 /* The scan is long enough for the array of depths to grow twice. */
 static void test_each_allocation_may_fail(void) {
   char scan[16 + 2 * 2049] = "683x3";
@@ -128,7 +154,7 @@ static void test_a_failed_read_isnt_taken_for_the_end_of_the_file(void) {
   floorbg_model *model;
   unsigned long line;
 
-  assert(unreadable && floorbg_load(unreadable, 50, &model, &line) == FLOORBG_READ_FAILED);
+  assert(unreadable && floorbg_load(unreadable, 50, NULL, &model, &line) == FLOORBG_READ_FAILED);
   fclose(unreadable);
 }
 
@@ -142,6 +168,7 @@ int main(void) {
   }
   test_a_file_thats_cut_off_inside_a_line_is_refused();
   test_a_file_with_any_byte_damaged_is_refused_or_safe_to_use();
+  test_a_change_to_any_depth_is_noticed();
   test_each_allocation_may_fail();
   test_a_failed_read_isnt_taken_for_the_end_of_the_file();
   return 0;
