@@ -145,3 +145,80 @@ test "a late mask is published at the deadline, which is 100ms by default" with 
     })
   }
 }
+
+// While it's out, a library either hangs, or takes some milliseconds to fail at each rebuild.
+type Trouble = hangs | fails_after(FailureMs)
+type FailureMs = Int where 0 <= it <= 400
+type IntervalMs = Int where 10 <= it <= 60
+type OutageMs = Int where 0 <= it <= 3000
+
+// Otherwise it answers in 2ms that every cell of the aisle is free.
+shared type TroubledLibrary { trouble: Trouble, outage: Duration, back_at: MonotonicTime }
+
+TroubledLibrary is Background {
+  forward learn, load, grid
+
+  fn compare(self, _model: Model, _frame: Frame) -> Background.compare {
+    @suffer()
+    Sim.delay(2)
+    :ok([0, 0])
+  }
+}
+
+fn TroubledLibrary.suffer(self) {
+  time_left = @back_at - Clock.monotonic()
+  if time_left <= 0s or time_left > @outage { return }
+  match @trouble {
+    :hangs => Sim.delay(time_left.ms())
+    :fails_after(ms) => {
+      Sim.delay(ms)
+      panic("the rebuild failed")
+    }
+  }
+}
+
+test "frames don't pile up behind a library that's out" (
+  trouble: Trouble,
+  outage_ms: OutageMs,
+  interval_ms: IntervalMs,
+) with scenarios {
+  deadline = each(100ms, 1s)
+  outage = Duration.from_ms(outage_ms)
+  starts_at = Clock.monotonic() + 200ms
+  back_at = starts_at + outage
+
+  // It takes two failures to know that rebuilds keep failing, and a frame may wait for each.
+  (oldest, ready_at) = match trouble {
+    :hangs => (deadline + 10ms, back_at + 10ms)
+    :fails_after(ms) =>
+      (min(Duration.from_ms(ms), deadline) * 2 + 10ms, back_at + Duration.from_ms(ms) + 10ms)
+  }
+
+  with Background = TroubledLibrary { trouble, outage, back_at } {
+    with_tool(() => {
+      sim.allow_panics(1000)
+      sim.set_max_delay(0s)
+      process = start_command("testdata/aisle.txt --deadline {deadline}")
+      var sent_at = List<MonotonicTime>()
+      while Clock.monotonic() < ready_at + 200ms {
+        process.type_text(empty_aisle)
+        sent_at.push(Clock.monotonic())
+        scenarios.wait(Duration.from_ms(interval_ms))
+        if sent_at.get(process.stdout().count("\n")) is some(waiting_since) {
+          expect Clock.monotonic() - waiting_since <= oldest
+        }
+      }
+
+      process.close_input()
+      expect process.wait_for_exit(1m) == 0
+      output = process.stdout()
+      expect output.lines().size == sent_at.size
+      for index, line in output.lines() {
+        is_during_outage = starts_at - 10ms <= sent_at[index] <= ready_at
+        expect line == "{index + 1} ok 4x3 0000"
+          or is_during_outage and line == "{index + 1} late 4x3 fff0"
+          or is_during_outage and trouble is not :hangs and line == "{index + 1} down 4x3 fff0"
+      }
+    })
+  }
+}
