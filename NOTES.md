@@ -6,17 +6,6 @@
   people may be, and not where a robot fits.
 - **What should happen when the camera goes quiet?** The bridge publishes one mask for each frame,
   and nothing between frames. So the planner has to stop trusting a mask that has grown old.
-- **May a frame wait for a rebuild?** Here it does, until its deadline. A rebuild starts with the
-  first frame after a crash, and if it's quick, that frame gets the rebuilt library's answer. So a
-  crash between two frames may never show in the output.
-- **May old frames be answered?** Each frame waits out its own deadline while the library is hung
-  or being rebuilt, so a camera that's faster than that builds a backlog. Once the library is back,
-  those old frames get `ok` masks, which show where people were and not where they are. At 30 frames
-  a second, with 100 scans of 640x480 to learn, one crash gives masks that are about 4 seconds old.
-  Frames carry no time, so the planner has to check the frame's number against the camera's. The
-  alternative is to publish `late` at once while an earlier frame is still unanswered.
-- **Should the bridge kill a library that hangs?** The spec only speaks of crashes, so it doesn't.
-  That's safe, since every cell stays occupied, but the robots may wait until someone steps in.
 - **What if the background can't be learned at the start?** The grid's size comes from that file,
   so there's no mask to publish. The bridge exits, having published nothing. The deadline doesn't
   apply to that first load, so if it hangs, the bridge waits.
@@ -38,6 +27,7 @@
    cells are free again once the library has been rebuilt from the saved file.
 6. The library never calls a cell free if it differs from the background, or can't be seen.
 7. A frame that's `ok` has the same mask before and after any crash, whatever happens to the file.
+8. However long the library is out, frames don't pile up behind it, and each gets one mask, in order.
 
 ## Other rules that a user would notice
 - Until a crash or a restart, a change to the file has no effect. A rebuild needs the very same
@@ -45,12 +35,13 @@
 - The file's name is followed once, at the start, through any links. A rebuild reads the place that
   it led to then, and warns on standard error if it now leads elsewhere. If that place is empty, or
   has itself become a link, the rebuild fails.
-- If a rebuild fails, as when the file is missing, damaged or changed, each later frame tries it again.
-- While the library is hung, each frame is still offered to it, and is `late`. Killing its process
-  starts a rebuild. The runtime does that itself once about 250 frames are stuck in the library and
-  10 more seconds have passed, which is about 36 seconds of steady frames at the default deadline.
-  But don't count on it. If the library stops reading frames of a real camera's size, or hangs while
-  it's being rebuilt, it isn't killed.
+- A rebuild starts with the first frame after a crash. If it's quick, that frame gets the rebuilt
+  library's answer, so a crash between two frames may never show in the output.
+- If a rebuild fails, as when the file is missing, damaged or changed, each later frame tries it
+  again, unless a try is under way. After two failures in a row, counting a crash as one, a frame
+  waits for its try only until the next line begins to arrive. It's then `down`, and so is each
+  frame until a try succeeds, so a few may be `down` just after the file has been put back.
+- A library that hangs is never killed by the bridge. Killing its process starts a rebuild.
 - The library's process has a supervisor as its parent. If that's killed, there can be no rebuild,
   and the bridge exits with 101.
 - A frame's deadline starts once the bridge has read it, so time spent waiting its turn doesn't count.

@@ -44,9 +44,15 @@ Unused bits at the end are 0. With any status but `ok`, every cell is occupied.
 | `ok` | The mask is the library's answer for this frame. |
 | `wrong-size` | The frame's size, or its number of depths, isn't the background's. |
 | `unreadable` | The line isn't a frame, or was cut off before its end. |
-| `late` | The library is slow, stuck or being rebuilt, and missed `--deadline TIME` (100ms by default). |
+| `late` | The library is slow, stuck or being rebuilt. It missed `--deadline TIME` (100ms by default) for this frame, or for an earlier one and isn't ready yet. |
 | `down` | The library crashed, couldn't be rebuilt, or gave a mask of the wrong size. Standard error says which. |
 | `bad-answer` | The library's answer was malformed, as when an unused bit is set. |
+
+**Frames don't pile up behind a library that's out.** A frame may wait for it until its deadline.
+Once one has been `late`, the rest are `late` at once until the library is ready again, and the
+overdue answer is dropped. Nor do rebuilds that keep failing hold them up. But while the library
+meets its deadlines, every good frame is answered, so a camera that's faster than the bridge still
+builds a backlog, and its `ok` masks grow old.
 
 It exits with 0 at the end of its input, with 2 for a wrong option, a bad background file or input
 that it can't read, and with 3 if it can't write a mask. It doesn't wait for a hung library before
@@ -69,8 +75,9 @@ These hold for any input, whatever the library answers, and if it doesn't answer
 - A line is accepted exactly when it has the grid's size, one depth for each cell and its line end,
   and the frame has those depths in order. Any other line has every cell occupied, and never reaches
   the library.
-- An accepted frame is offered to the library just once. If that call returns a well-formed mask in
-  time, it's published as `ok`.
+- An accepted frame is offered to the library just once, or not at all if the bridge counts the
+  library as out. If that call returns a well-formed mask in time, it's published as `ok`. When the
+  library counts as out, and as ready again, is only tested.
 - Splitting the input, reading a frame and making a mask's line never go out of range or overflow.
 
 ## Where the proofs stop
@@ -79,8 +86,7 @@ These hold for any input, whatever the library answers, and if it doesn't answer
   puts cells in row order and frees only those that match the background. The proofs trust Stet's
   runtime to give each call its own answer, and to rebuild the model after a crash.
 - **At time and memory.** They don't say how soon a mask is published, or that the bridge keeps
-  running. After a slow rebuild, an `ok` mask may be for a frame that's seconds old. A line may be
-  of any length, so one that never ends would use up its memory.
+  running. A line may be of any length, so one that never ends would use up its memory.
 
 ## What's only checked or tested
 
@@ -94,6 +100,7 @@ The size of each mask that the library returns is checked on every call. These a
 | That a crash never changes an `ok` mask | test/contents.py changes what the file holds at random. A rebuild compares its SHA-256 with the start's. |
 | Which file a rebuild reads | test/rebuilds.py changes the files, links and folders around it at random. |
 | A long hang, and the masks around it | test/hangs.py stops the library under a stream of frames that all differ. |
+| That frames don't pile up, and are answered again after an outage | src/main.tests draws outages and frame rates in simulated time. test/backlogs.py takes the real library out at 640x480 and 30 frames a second, and wants no mask older than 0.25 s. |
 | The deadline, and its default | src/main.tests checks it to the millisecond in simulated time, and test/deadlines.py on the real clock. |
 | Exit codes, even with the library hung | src/main.tests, test/run.sh and test/exits.py. A crash during the first load isn't tested. |
 | Which status a fault gets, and that a mask doesn't wait for the next frame | src/bridge.tests and src/main.tests. |

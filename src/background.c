@@ -3,6 +3,7 @@
 // cc: -Ifloorbg floorbg/floorbg.c floorbg/sha256.c
 #include <errno.h>
 #include <limits.h>
+#include <pthread.h>
 #include <stdatomic.h>
 #include <stdio.h>
 #include <stdlib.h>
@@ -96,16 +97,27 @@ static Grid background_Model_grid(Model *self) {
   return (Grid){.width = floorbg_width(model), .height = floorbg_height(model)};
 }
 
+// Calls run on several threads, so without this, `wait_until_idle` could overtake a comparison.
+static pthread_mutex_t comparing = PTHREAD_MUTEX_INITIALIZER;
+
 // A Frame's type guarantees that its sides fit in 16 bits, and that it has a depth for each cell.
 static StetOutcome background_Model_compare(Model *self, Frame frame, StetOutcome ok(Bytes result)) {
   const floorbg_model *model = (floorbg_model *)self;
   size_t size = floorbg_mask_size(model);
   uint8_t *mask = stet_allocate(size);
 
+  pthread_mutex_lock(&comparing);
   floorbg_status status =
       floorbg_compare(model, frame.grid.width, frame.grid.height, frame.depths.data, mask);
+  pthread_mutex_unlock(&comparing);
   if (status != FLOORBG_OK) return fail_with_WrongSize((WrongSize){});
   return ok((Bytes){.data = mask, .size = size});
+}
+
+// The runtime rebuilds the model, if it has to, before it makes this call.
+static void background_Model_wait_until_idle(Model *self) {
+  pthread_mutex_lock(&comparing);
+  pthread_mutex_unlock(&comparing);
 }
 
 static void background_free_Model(Model *self) { floorbg_free((floorbg_model *)self); }

@@ -28,4 +28,7 @@ pub port Background {
   // Returns a bit for each cell, which is set if that cell differs from the background.
   Model.compare(self, frame: Frame) readonly within forever -> ok(List<u8>) | failed(WrongSize)
     guarded claim if result is :ok(bytes) { bytes.size == frame.grid.mask_size() }
+
+  // Returns once any rebuild is done, and so is any comparison whose caller stopped waiting.
+  Model.wait_until_idle(self) readonly within forever
 }

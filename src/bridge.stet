@@ -5,11 +5,13 @@ import tasks
 import ./background { Background, Model }
 import ./frame { Frame }
 import ./grid { Grid }
+import ./health { Health }
 import ./mask { Mask, is_mask_for, is_set }
 import ./report { Fault, Report }
 
 // The library has until `deadline` to answer for a frame, which includes any time that it spends
-// being rebuilt. The rebuild carries on after that, and a late answer is dropped.
+// being rebuilt. The rebuild carries on after that, and a late answer is dropped. Later frames
+// don't wait for either.
 pub type Bridge { model: Model, pub readonly grid: Grid, deadline: Duration }
 
 pub fn Bridge.new(take model: Model, deadline: Duration) -> Bridge {
@@ -17,15 +19,53 @@ pub fn Bridge.new(take model: Model, deadline: Duration) -> Bridge {
   Bridge { model, grid, deadline }
 }
 
-// A crash, a failed rebuild and a mask of the wrong size are all panics, which end only this task.
-fn Bridge.compare_isolated(self, frame: Frame) -> Background.compare fails tasks.StopReport {
-  claim if succeeds { Background.compare(_, frame) returned result }
+// Waits for the library when a frame no longer does. It runs beside the frames until it's canceled.
+pub fn Bridge.watch(self) {
+  while health.wait_for_check_to_start() {
+    is_ready = tasks.isolated(() => @model.wait_until_idle() is :ok) catch tasks.StopReport(_) {
+      false
+    }
 
-  tasks.isolated(() => tasks.limit_waits(@deadline, () => @model.compare(frame)))
+    if is_ready { Health.note_ready() } else { Health.note_stop() }
+  }
 }
 
-fn Bridge.ask_library(self, frame: Frame) -> Mask {
-  answer = @compare_isolated(frame) catch tasks.StopReport(_) { fail Fault.down }
+// While rebuilds keep failing, each frame starts another, unless one is under way. Even a quick
+// failure may be slower than the camera, so the frame waits for it only until the next one comes.
+// Returns what's left of the frame's deadline.
+fn Bridge.retry_rebuild(self, wait_for_next_frame: fn()) -> Duration {
+  if not Health.try_again() { return @deadline }
+
+  time_left = tasks.limit_waits(@deadline, () => {
+    tasks.cancel_when(wait_for_next_frame, () => { _ = health.wait_for_check_to_end() })
+    tasks.deadline_left()
+  })
+
+  if time_left == 0s and Health.is_checking() { Health.note_late() }
+  time_left
+}
+
+// A crash, a failed rebuild and a mask of the wrong size are all panics, which end only this task.
+fn Bridge.compare_isolated(self, frame: Frame, time_left: Duration) -> Background.compare
+    fails tasks.StopReport {
+  claim if succeeds { Background.compare(_, frame) returned result }
+
+  tasks.isolated(() => tasks.limit_waits(time_left, () => @model.compare(frame)))
+}
+
+fn Bridge.ask_library(self, frame: Frame, wait_for_next_frame: fn()) -> Mask {
+  time_left = @retry_rebuild(wait_for_next_frame)
+  if Health.fault() is some(fault) {
+    _ = tasks.yield_now()  // Input that never has to be waited for would keep `watch` from running.
+    fail fault
+  }
+
+  answer = @compare_isolated(frame, time_left) catch tasks.StopReport(_) {
+    Health.note_stop()
+    fail Fault.down
+  }
+
+  if answer is :timed_out | :canceled { Health.note_late() } else { Health.note_ready() }
   match answer {
     :ok(bytes) => Mask.of(@grid, bytes) else fail Fault.bad_answer
     :failed(_) => fail Fault.wrong_size
@@ -34,8 +74,8 @@ fn Bridge.ask_library(self, frame: Frame) -> Mask {
   }
 }
 
-// Takes one line of input, with its line end.
-pub fn Bridge.assess(self, line: [u8]) -> Report {
+// Takes one line of input, with its line end. `watch` has to be running meanwhile.
+pub fn Bridge.assess(self, line: [u8], wait_for_next_frame: fn()) -> Report {
   claim result.mask.grid == @grid
 
   // A cell is free only if the library said so during this call, about this line's frame.
@@ -52,9 +92,12 @@ pub fn Bridge.assess(self, line: [u8]) -> Report {
   // The library is asked once at most, so a frame can't wait for several deadlines.
   claim Background.compare.calls.size <= 1
 
-  // A good frame is always offered to the library, and a good answer that's in time is always used.
-  claim if Frame.parse(line, @grid) returns _ { Bridge.compare_isolated called }
-  claim every Bridge.compare_isolated(_, _) returned answer {
+  // A good frame is offered unless the library is out, and a good answer that's in time is used.
+  claim if Frame.parse(line, @grid) returns _ {
+    Bridge.compare_isolated called or Health.fault returned some(_)
+  }
+
+  claim every Bridge.compare_isolated(_, _, _) returned answer {
     if answer is :ok(bytes) and is_mask_for(@grid, bytes) { result.fault is none }
   }
 
@@ -69,6 +112,6 @@ pub fn Bridge.assess(self, line: [u8]) -> Report {
     }
   }
 
-  mask = @ask_library(frame) catch fault { return Report.failed(fault, @grid) }
+  mask = @ask_library(frame, wait_for_next_frame) catch fault { return Report.failed(fault, @grid) }
   Report.answered(mask)
 }

@@ -10,7 +10,9 @@ fn aisle_bridge() -> Bridge {
   Bridge(Model.load(Background.learn(grants.readable("testdata/aisle.txt"), 50)), 1m)
 }
 
-fn Bridge.line_for(self, frame: Str) -> Text { @assess(frame).line(1) }
+fn Bridge.line_for(self, frame: Str) -> Text {
+  @assess(frame, () => { _ = tasks.sleep(forever) }).line(1)
+}
 
 test "each frame gets its own answer" {
   bridge = aisle_bridge()
@@ -27,7 +29,7 @@ test "a rejected frame never reaches the library, and every cell is occupied" {
   expect Background.compare never called
 }
 
-test "without a good answer, every cell is occupied, for that frame alone" {
+test "without a good answer, every cell is occupied, until the library is ready" {
   (answer, status): (Background.compare, Str) = each(
     (:timed_out, "late"),
     (:canceled, "late"),
@@ -40,6 +42,11 @@ test "without a good answer, every cell is occupied, for that frame alone" {
   expect bridge.line_for(empty_aisle) == "1 ok 4x3 0000\n"
   Background.compare.answer_next(answer)
   expect bridge.line_for(empty_aisle) == "1 {status} 4x3 fff0\n"
+  if status == "late" {
+    expect bridge.line_for(person_in_aisle) == "1 late 4x3 fff0\n"
+    expect tasks.cancel_when(() => health.wait_for_check_to_end(), () => bridge.watch())
+  }
+
   expect bridge.line_for(person_in_aisle) == "1 ok 4x3 0200\n"
 }
 
@@ -51,7 +58,6 @@ test "a mask of the wrong size isn't published, and the bridge carries on" {
   expect bridge.line_for(person_in_aisle) == "1 ok 4x3 0200\n"
 }
 
-// A call that missed its deadline may still be running in the library when the next one starts.
 test "calls that overlap each get their own frame's answer" {
   bridge = aisle_bridge()
   frames = List.filled_by(20, index => if index % 2 == 0 { empty_aisle } else { person_in_aisle })

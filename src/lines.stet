@@ -3,6 +3,7 @@ must only panic explicitly
 
 import io
 import system
+import tasks
 
 // The size of a text's first line.
 pub spec fn line_size(text: [u8]) -> Int { min(text.find_or_end('\n') + 1, text.size) }
@@ -52,4 +53,14 @@ pub fn read_line(edit input: io.Reader) -> List<u8>? fails io.Error {
   }
 
   if line.is_empty() { none } else { line }
+}
+
+// Returns once another line has begun to arrive, or when it's canceled. It takes nothing from the
+// input, and leaves any failure for the next read to report.
+pub fn wait_for_line(edit input: io.Reader) {
+  claim input.position() == (old input).position()
+  claim input.name == old input.name and input.end == old input.end
+
+  size = input.fill(1) catch _ { return }
+  if size == 0 { _ = tasks.sleep(forever) }
 }

@@ -10,7 +10,7 @@ import tasks
 import ./background { Background, Model }
 import ./bridge { Bridge }
 import ./frame { Frame }
-import ./lines { lines_of, read_line }
+import ./lines { lines_of, read_line, wait_for_line }
 import ./mask { is_mask_for, is_set }
 import ./report { read_published }
 
@@ -42,9 +42,9 @@ fn load_model(options: Options) -> Model {
 }
 
 // Each mask is written at once, so that none waits in a buffer for the next frame.
-fn publish_frame(bridge: Bridge, frame_number: Int, line: [u8]) {
+fn publish_frame(bridge: Bridge, frame_number: Int, line: [u8], wait_for_next_frame: fn()) {
   claim before io.write_stdout(text) {
-    any Bridge.assess(_, assessed) returned report {
+    any Bridge.assess(_, assessed, _) returned report {
       assessed == line and text == report.line(frame_number).bytes
     }
   }
@@ -68,17 +68,17 @@ fn publish_frame(bridge: Bridge, frame_number: Int, line: [u8]) {
 
   claim never uses Stdout except [io.write_stdout]
 
-  report = bridge.assess(line)
+  report = bridge.assess(line, wait_for_next_frame)
   io.write_stdout(report.line(frame_number)) catch e { fail Failure.write_failed(e) }
 }
 
 fn publish_frames(bridge: Bridge, edit input: io.Reader) {
   proved require input.position() == 0 and input.end == system.no_limit
   claim never uses Stdout except [publish_frame]
-  claim never uses Stdin except [read_line]
+  claim never uses Stdin except [read_line, wait_for_line]
 
   // Whatever the input holds, the nth mask is numbered n, and is for its nth line.
-  claim before publish_frame(_, number, line) {
+  claim before publish_frame(_, number, line, _) {
     number == publish_frame.calls.size + 1 and every contents: List<u8> {
       if io.holds(old input.name, contents) { lines_of(contents).get(number - 1) == line }
     }
@@ -103,7 +103,7 @@ fn publish_frames(bridge: Bridge, edit input: io.Reader) {
     }
 
     frame_number += 1
-    publish_frame(bridge, frame_number, line)
+    publish_frame(bridge, frame_number, line, () => wait_for_line(edit input))
   }
 }
 
@@ -131,5 +131,5 @@ fn main() -> u8 {
   // Dropping the bridge, or returning, would wait for the library to free its model, and exit with
   // 101 if it's hung. The library has nothing to save, so the program quits with the model open.
   bridge = Bridge(model, options.deadline)
-  tasks.quit(run(bridge))
+  tasks.quit(tasks.cancel_when(() => run(bridge), () => bridge.watch()))
 }

@@ -108,14 +108,20 @@ test "a planner that goes away ends the bridge with 3" with scenarios {
 
 // A library that finds every cell of the aisle free. It takes as many milliseconds of simulated
 // time as the frame's first depth.
-shared type SlowLibrary {}
+shared type SlowLibrary { busy_until: MonotonicTime? = none }
 
 SlowLibrary is Background {
   forward learn, load, grid
 
-  fn compare(self, _model: Model, frame: Frame) -> Background.compare {
+  fn compare(edit self, _model: Model, frame: Frame) -> Background.compare {
+    @busy_until = Clock.monotonic() + Duration.from_ms(frame.depths[0])
     Sim.delay(Int(frame.depths[0]))
     :ok([0, 0])
+  }
+
+  fn wait_until_idle(self, _model: Model) -> Background.wait_until_idle {
+    if @busy_until is some(end) { Sim.delay(max((end - Clock.monotonic()).ms(), 0)) }
+    :ok
   }
 }
 
@@ -132,16 +138,39 @@ test "a late mask is published at the deadline, which is 100ms by default" with 
       var expected = "1 ok 4x3 0000\n"
       expect becomes_true(1m, () => process.stdout() == expected)
 
-      // Each frame has the whole deadline to itself, and no more.
-      process.type_text(frame_taking(1m).repeat(3))
-      scenarios.wait(deadline - 1ms)
-      for frame_number in 2..=4 {
+      // Whenever the library is ready, a frame has the whole deadline to itself, and no more.
+      for first in [2, 7, 12] {
+        process.type_text(frame_taking(deadline * 3) + frame_taking(1ms))
+        scenarios.wait(deadline - 1ms)
         expect process.stdout() == expected
         scenarios.wait(2ms)
-        expected.add("{frame_number} late 4x3 fff0\n")
+        expected.add("{first} late 4x3 fff0\n{first + 1} late 4x3 fff0\n")
         expect process.stdout() == expected
-        scenarios.wait(deadline - 2ms)
+
+        // No frame waits for as long as that answer is unfinished.
+        scenarios.wait(deadline * 2 - 4ms)
+        process.type_text("static\n" + frame_taking(1ms))
+        scenarios.wait(1ms)
+        expected.add("{first + 2} unreadable 4x3 fff0\n{first + 3} late 4x3 fff0\n")
+        expect process.stdout() == expected
+
+        scenarios.wait(4ms)
+        process.type_text(frame_taking(deadline - 1ms))
+        scenarios.wait(deadline)
+        expected.add("{first + 4} ok 4x3 0000\n")
+        expect process.stdout() == expected
       }
+    })
+  }
+}
+
+test "a replay is answered in full, however far behind a slow library falls" with scenarios {
+  with Background = SlowLibrary {} {
+    with_tool(() => {
+      sim.set_max_delay(0s)
+      expected = List.filled_by(50, index => "{index + 1} ok 4x3 0000\n").join("")
+      expect run_command("testdata/aisle.txt", input: frame_taking(99ms).repeat(50))
+        == CommandResult { stdout: expected }
     })
   }
 }
@@ -162,6 +191,11 @@ TroubledLibrary is Background {
     @suffer()
     Sim.delay(2)
     :ok([0, 0])
+  }
+
+  fn wait_until_idle(self, _model: Model) -> Background.wait_until_idle {
+    @suffer()
+    :ok
   }
 }
 

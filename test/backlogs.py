@@ -4,10 +4,11 @@ mask is when it's published."""
 import os
 import random
 import signal
+import subprocess
 import threading
 import time
 
-from driver import Bridge, frame_line, run_tests, save
+from driver import Bridge, frame_line, only_child, overwrite, run_tests, save
 
 WIDTH, HEIGHT, FRAMES_A_SECOND = 640, 480, 30
 OLDEST = 0.25
@@ -50,12 +51,12 @@ def film(bridge, outage):
     return set(masks), max(ages)
 
 
-def expect_no_backlog(outage, faults, scan_count=1):
+def expect_no_backlog(outage, faults, scan_count=1, deadline=None):
     """A busy machine can hold up any one run, but a backlog would show in them all."""
     ages = []
     for _ in range(5):
         save("floor", SCAN * scan_count)
-        with Bridge("floor", deadline=None) as bridge:
+        with Bridge("floor", deadline=deadline) as bridge:
             bridge.expect_eventually(SCAN, OK, meanwhile=LATE)
             statuses, age = film(bridge, lambda: outage(bridge))
 
@@ -79,6 +80,44 @@ def test_a_library_thats_stopped_for_8_seconds():
         os.kill(library, signal.SIGCONT)
 
     expect_no_backlog(outage, {"late"})
+
+
+def fail_rebuilds(bridge, scan_count):
+    """The longer the changed file is, the longer each rebuild takes to fail."""
+    save("floor", SCAN * scan_count + "\n")
+    bridge.crash_library()
+    time.sleep(3)
+    overwrite("floor", SCAN)
+
+
+def test_rebuilds_that_keep_failing():
+    for scan_count in (0, 4, 8, 12, 30):
+        expect_no_backlog(lambda bridge: fail_rebuilds(bridge, scan_count), {"late", "down"})
+
+
+def test_rebuilds_that_keep_failing_well_within_a_long_deadline():
+    expect_no_backlog(lambda bridge: fail_rebuilds(bridge, 5), {"down"}, deadline="1m")
+
+
+def test_a_replay_from_a_file_is_answered_again_after_a_hang():
+    """The bridge never has to wait for this input, but still has to notice the library."""
+    count = 1_000_000
+    save("floor", "1x1 7\n")
+    save("frames", "1x1 7\n" * count)
+    with open("frames") as frames:
+        bridge = subprocess.Popen(
+            [os.environ["PROGRAM"], "floor"], stdin=frames, stdout=subprocess.PIPE, text=True)
+
+    try:
+        statuses = (line.split()[1] for line in bridge.stdout)
+        assert "ok" in statuses
+        library = only_child(only_child(bridge.pid))
+        os.kill(library, signal.SIGSTOP)
+        assert "late" in statuses
+        os.kill(library, signal.SIGCONT)
+        assert "ok" in statuses
+    finally:
+        bridge.kill()
 
 
 run_tests(globals())

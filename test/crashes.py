@@ -36,7 +36,7 @@ def test_every_cell_is_occupied_while_the_library_is_being_rebuilt():
         bridge.expect(EMPTY, LATE)
         with open("floor", "w") as pipe:
             pipe.write(EMPTY)
-        bridge.expect(PERSON, "ok 3x1 40")
+        bridge.expect_eventually(PERSON, "ok 3x1 40", meanwhile=LATE)
 
 
 def test_a_late_answer_isnt_taken_for_the_next_frames():
@@ -46,7 +46,7 @@ def test_a_late_answer_isnt_taken_for_the_next_frames():
             bridge.expect(EMPTY, LATE)
         finally:
             os.kill(library, signal.SIGCONT)
-        bridge.expect(PERSON, "ok 3x1 40")
+        bridge.expect_eventually(PERSON, "ok 3x1 40", meanwhile=LATE)
 
 
 def test_a_crash_in_the_middle_of_a_rebuild_starts_another():

@@ -3,7 +3,7 @@
 import statistics
 import time
 
-from driver import Bridge, frame_line, run_tests, save, stall_rebuilds
+from driver import Bridge, frame_line, overwrite, run_tests, save, stall_rebuilds
 
 DEFAULT_DEADLINE = 0.1
 
@@ -12,56 +12,67 @@ USUAL_DELAY = 0.08
 LONGEST_DELAY = 2
 
 
-def start(width, height, deadline=None):
-    """Returns the bridge, a frame of the empty floor, and what's published if that's late."""
+def time_mask(bridge, frame, expected):
+    sent = time.monotonic()
+    bridge.expect(frame, expected)
+    return time.monotonic() - sent
+
+
+def expect_times(times, wait):
+    assert min(times) >= wait, times
+    assert statistics.median(times) < wait + USUAL_DELAY, times
+    assert max(times) < wait + LONGEST_DELAY, times
+
+
+def expect_late_masks(width, height, take_out, option=None, deadline=DEFAULT_DEADLINE):
+    """In each outage, the first frame waits until its deadline, and the rest don't wait."""
     frame = frame_line(width, height, [3000] * (width * height))
     size = width * height // 8
     late = f"late {width}x{height} {'ff' * size}"
-    save("floor", frame)
-    bridge = Bridge("floor", deadline=deadline)
-    bridge.expect_eventually(frame, f"ok {width}x{height} {'00' * size}", meanwhile=late)
-    return bridge, frame, late
 
-
-def expect_late_masks(bridge, frame, late, deadline):
-    times = []
+    first_times, later_times = [], []
     for _ in range(11):
-        sent = time.monotonic()
-        bridge.expect(frame, late)
-        times.append(time.monotonic() - sent)
+        save("floor", frame)
+        with Bridge("floor", deadline=option) as bridge:
+            bridge.expect_eventually(frame, f"ok {width}x{height} {'00' * size}", meanwhile=late)
+            take_out(bridge)
+            first_times.append(time_mask(bridge, frame, late))
+            later_times += [time_mask(bridge, frame, late) for _ in range(3)]
 
-    assert min(times) >= deadline, times
-    assert statistics.median(times) < deadline + USUAL_DELAY, times
-    assert max(times) < deadline + LONGEST_DELAY, times
+    expect_times(first_times, deadline)
+    expect_times(later_times, 0)
 
 
 def test_a_hung_library_is_given_100ms_by_default():
-    bridge, frame, late = start(8, 1)
-    with bridge:
-        bridge.hang_library()
-        expect_late_masks(bridge, frame, late, DEFAULT_DEADLINE)
+    expect_late_masks(8, 1, Bridge.hang_library)
 
 
 def test_a_hung_library_is_given_the_deadline_that_was_set():
-    bridge, frame, late = start(8, 1, deadline="300ms")
-    with bridge:
-        bridge.hang_library()
-        expect_late_masks(bridge, frame, late, 0.3)
+    expect_late_masks(8, 1, Bridge.hang_library, "300ms", 0.3)
 
 
 def test_the_deadline_covers_sending_a_large_frame_that_the_library_doesnt_read():
-    bridge, frame, late = start(640, 480)
-    with bridge:
-        bridge.hang_library()
-        expect_late_masks(bridge, frame, late, DEFAULT_DEADLINE)
+    expect_late_masks(640, 480, Bridge.hang_library)
+
+
+def stall_a_rebuild(bridge):
+    stall_rebuilds("floor")
+    bridge.crash_library()
 
 
 def test_the_deadline_covers_a_rebuild():
-    bridge, frame, late = start(8, 1)
-    with bridge:
-        stall_rebuilds("floor")
+    expect_late_masks(8, 1, stall_a_rebuild)
+
+
+def test_the_deadline_covers_a_rebuild_that_follows_failed_ones():
+    def take_out(bridge):
+        overwrite("floor", "")
         bridge.crash_library()
-        expect_late_masks(bridge, frame, late, DEFAULT_DEADLINE)
+        for _ in range(3):
+            bridge.expect("8x1" + " 3000" * 8 + "\n", "down 8x1 ff")
+        stall_rebuilds("floor")
+
+    expect_late_masks(8, 1, take_out, "1s", 1)
 
 
 run_tests(globals())
