@@ -1,6 +1,7 @@
 #!/usr/bin/env python3
 """Compares the built program with a plain version of README.md's rules, on generated floors."""
 import random
+import statistics
 
 from driver import Bridge, frame_line, save
 
@@ -10,10 +11,12 @@ TOLERANCES = [0, 1, 50, 100, 65535]
 
 
 def is_free(depth, readings, tolerance):
-    median = sorted(readings)[len(readings) // 2]
-    agreeing = [each for each in readings if each != 0 and abs(each - median) <= tolerance]
-    is_learned = median != 0 and 2 * len(agreeing) > len(readings)
-    return is_learned and depth != 0 and abs(depth - median) <= tolerance
+    real = [each for each in readings if each != 0]
+    if not real or depth == 0:
+        return False
+    median = statistics.median_high(real)
+    agreeing = [each for each in real if abs(each - median) <= tolerance]
+    return 2 * len(agreeing) > len(readings) and abs(depth - median) <= tolerance
 
 
 def plain_mask(frame, scans, tolerance):
@@ -34,7 +37,26 @@ def check_floor(rng, width, height, scan_count, frame_count, tolerance):
             bridge.expect(frame_line(width, height, frame), expected)
 
 
+def occupied_cells(scans, frame):
+    save("floor", "".join(frame_line(len(frame), 1, scan) for scan in scans))
+    with Bridge("floor") as bridge:
+        return int(bridge.ask(frame_line(len(frame), 1, frame)).split()[2], 16)
+
+
+def check_that_blind_scans_free_no_cell(rng):
+    """Whatever the rule is, a scan that saw nothing is no reason to call a cell free."""
+    frame, *scans = [rng.choices(range(2900, 3100), k=1000) for _ in range(rng.randint(2, 10))]
+    occupied = occupied_cells(scans, frame)
+    for _ in range(3):
+        scans.insert(rng.randint(0, len(scans)), [0] * 1000)
+        before, occupied = occupied, occupied_cells(scans, frame)
+        assert before & ~occupied == 0, "a scan with no readings freed a cell"
+
+
 rng = random.Random(1)
+for _ in range(20):
+    check_that_blind_scans_free_no_cell(rng)
+
 for _ in range(200):
     check_floor(rng, rng.randint(1, 9), rng.randint(1, 9), rng.randint(1, 6), 10, rng.choice(TOLERANCES))
 
