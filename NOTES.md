@@ -12,9 +12,6 @@
 - **Should a rebuild follow a link that has been pointed at a new file?** It doesn't, since the
   library's sandbox can read only the first one. If that has been deleted, every cell is occupied
   until it's put back or the bridge is restarted.
-- **Should a scan with no reading count toward a cell's median?** It does, as a depth of 0, which
-  pulls the background toward the camera. Scans of 0, 0, 2960, 2990 and 3000 give 2960, so 2915 is
-  free and 3020 isn't. Leaving the zeros out would give 2990.
 - **Which formats do the camera and the planner use?** The spec gives none, so README.md defines
   lines of text. "Unused trailing bits" is taken to mean the end of the mask, and not of each row.
 
@@ -48,5 +45,4 @@
 - No frame is skipped. If frames come faster than they're answered, they wait their turn, and the
   planner can tell a mask's age only by its frame number.
 - A cell that's farther away than its background, as when a pallet has gone, is occupied too.
-- With an even number of scans, the median is the farther of the middle two.
 - Every line of the background file has to be a whole scan, with its line end. A blank one is an error.

@@ -23,9 +23,10 @@ tmp/main.foreign, which has to stay beside it.
 Sides are from 1 to 65535. Depths are millimeters from the camera, up to 65535, and 0 is no reading.
 
 **The background file** has one or more frames of the empty floor. A cell's background is the median
-of its depths there, provided that more than half of them are within the tolerance of that. A cell is
-free if its depth is within the tolerance of its background. With no reading, or no background, it's
-occupied. `--tolerance MM` is 50 by default.
+of its real readings there, or the farther of the middle two. More than half of all the scans have to
+be within the tolerance of that, and one with no reading never is. A cell is free if its depth is
+within the tolerance of its background. With no reading, or no background, it's occupied.
+`--tolerance MM` is 50 by default.
 
 **To change that file,** write the new one under another name, rename it over the old, and restart
 the bridge. Never record into it in place. A start can't tell a half-recorded file from a finished
@@ -94,7 +95,7 @@ The size of each mask that the library returns is checked on every call. These a
 
 | What | How |
 |-|-|
-| The library's answers | test/learning.py compares them with a plain version of the rules above. |
+| The library's answers | test/learning.py compares them with a plain version of the rules above, and test/medians.py with worked examples. |
 | The library's use of memory | test/library.sh runs it under sanitizers, with damaged files and failed allocations, and checks its SHA-256. |
 | Carrying on after a crash | test/crashes.py kills the real library under the built program. |
 | That a crash never changes an `ok` mask | test/contents.py changes what the file holds at random. A rebuild compares its SHA-256 with the start's. |

@@ -161,15 +161,18 @@ static int order_depths(const void *left, const void *right) {
   return (a > b) - (a < b);
 }
 
-/* A cell's background is the median of its readings, provided that most of them agree with it. So
- * someone who walked through a few of the scans doesn't become part of the floor, as they would
- * with a mean or a range. This sorts `readings`. */
+/* A cell's background is the median of its real readings, provided that most of the scans agree
+ * with it. So someone who walked through a few of them doesn't become part of the floor, as they
+ * would with a mean or a range. This sorts `readings`, which puts the missing ones first. */
 static unsigned short learn_cell(unsigned short *readings, size_t count, unsigned short tolerance) {
-  size_t scan, agreeing = 0;
+  size_t scan, missing = 0, agreeing = 0;
   unsigned short median;
 
   qsort(readings, count, sizeof *readings, order_depths);
-  median = readings[count / 2];
+  while (missing < count && readings[missing] == NO_READING) missing++;
+  if (missing == count) return NO_READING;
+
+  median = readings[missing + (count - missing) / 2];
   for (scan = 0; scan < count; scan++) {
     if (is_same_depth(readings[scan], median, tolerance)) agreeing++;
   }
