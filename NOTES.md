@@ -1,19 +1,9 @@
 # Notes
 
 ## Open questions about the spec
-- **Does the planner have its own map of the racks?** The library marks what differs from the
-  background, so a rack that stands where it always does is published as free. The mask says where
-  people may be, and not where a robot fits.
-- **What should happen when the camera goes quiet?** The bridge publishes one mask for each frame,
-  and nothing between frames. So the planner has to stop trusting a mask that has grown old.
-- **What if the background can't be learned at the start?** The grid's size comes from that file,
-  so there's no mask to publish. The bridge exits, having published nothing. The deadline doesn't
-  apply to that first load, so if it hangs, the bridge waits.
-- **Should a rebuild follow a link that has been pointed at a new file?** It doesn't, since the
-  library's sandbox can read only the first one. If that has been deleted, every cell is occupied
-  until it's put back or the bridge is restarted.
-- **Which formats do the camera and the planner use?** The spec gives none, so README.md defines
-  lines of text. "Unused trailing bits" is taken to mean the end of the mask, and not of each row.
+- **Does a library that only just misses every deadline count as out?** Here it doesn't. It's ready
+  again after each overdue answer, so the next frame waits a whole deadline too. If that leaves too
+  little time to catch up, a backlog builds, as it does when the library only just meets them.
 
 ## Rules that must always hold
 1. While the library is down or being rebuilt, every cell is published as occupied.
@@ -27,6 +17,9 @@
 8. However long the library is out, frames don't pile up behind it, and each gets one mask, in order.
 
 ## Other rules that a user would notice
+- A rack that stands where it always does is published as free. The planner has its own map of them.
+- Nothing is published between frames, so a quiet camera gets no masks.
+- The deadline doesn't apply to the first load. If that hangs, the bridge waits and publishes nothing.
 - Until a crash or a restart, a change to the file has no effect. A rebuild needs the very same
   bytes, so even other line ends, or the same scans in another order, are a change.
 - The file's name is followed once, at the start, through any links. A rebuild reads the place that
