@@ -31,6 +31,8 @@
   again, unless a try is under way. After two failures in a row, counting a crash as one, a frame
   waits for its try only until the next line begins to arrive. It's then `down`, and so is each
   frame until a try succeeds, so a few may be `down` just after the file has been put back.
+- If the file is replaced by a rename while the library is down, or the library crashes in the middle
+  of a rebuild, one more frame may be `down` before the next rebuild starts.
 - A library that hangs is never killed by the bridge. Killing its process starts a rebuild.
 - The library's process has a supervisor as its parent. If that's killed, there can be no rebuild,
   and the bridge exits with 101.

@@ -57,7 +57,10 @@ def test_a_crash_in_the_middle_of_a_rebuild_starts_another():
         with open("floor", "w"):  # This returns once the library has opened its end.
             save("floor", EMPTY)
             bridge.crash_library()
-        assert bridge.receive() == "ok 3x1 40"
+
+        # The runtime may leave the new rebuild to the next frame.
+        published = bridge.receive()
+        assert (bridge.ask(PERSON) if published == DOWN else published) == "ok 3x1 40"
 
 
 def test_a_crash_in_the_middle_of_a_comparison_frees_no_cell():
@@ -128,7 +131,7 @@ def test_a_rebuild_with_another_grid_frees_no_cell():
         bridge.expect(EMPTY, DOWN)
         bridge.expect(turned, "wrong-size 3x1 e0")
         save("floor", EMPTY)
-        bridge.expect(PERSON, "ok 3x1 40")
+        assert bridge.ask_across_restart(PERSON) == "ok 3x1 40"
 
 
 def test_every_cell_is_occupied_until_a_damaged_file_is_mended():
@@ -148,7 +151,7 @@ def test_cells_are_free_again_once_a_missing_file_is_put_back():
         for _ in range(3):
             bridge.expect(EMPTY, DOWN)
         save("floor", EMPTY)
-        bridge.expect(PERSON, "ok 3x1 40")
+        assert bridge.ask_across_restart(PERSON) == "ok 3x1 40"
 
 
 def test_cells_are_free_again_once_a_damaged_file_is_replaced():
@@ -157,7 +160,7 @@ def test_cells_are_free_again_once_a_damaged_file_is_replaced():
         bridge.crash_library()
         bridge.expect(EMPTY, DOWN)
         save("floor", EMPTY)
-        bridge.expect(PERSON, "ok 3x1 40")
+        assert bridge.ask_across_restart(PERSON) == "ok 3x1 40"
 
 
 def test_the_library_is_rebuilt_after_a_link_to_its_file_is_pointed_elsewhere():

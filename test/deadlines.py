@@ -66,11 +66,11 @@ def test_the_deadline_covers_a_rebuild():
 
 def test_the_deadline_covers_a_rebuild_that_follows_failed_ones():
     def take_out(bridge):
-        overwrite("floor", "")
-        bridge.crash_library()
+        stall_a_rebuild(bridge)
         for _ in range(3):
-            bridge.expect("8x1" + " 3000" * 8 + "\n", "down 8x1 ff")
-        stall_rebuilds("floor")
+            bridge.send(frame_line(8, 1, [3000] * 8))
+            overwrite("floor", "")
+            assert bridge.receive() == "down 8x1 ff"
 
     expect_late_masks(8, 1, take_out, "1s", 1)
 
