@@ -1,9 +1,7 @@
 # Notes
 
 ## Open questions about the spec
-- **Does a library that only just misses every deadline count as out?** Here it doesn't. It's ready
-  again after each overdue answer, so the next frame waits a whole deadline too. If that leaves too
-  little time to catch up, a backlog builds, as it does when the library only just meets them.
+None.
 
 ## Rules that must always hold
 1. While the library is down or being rebuilt, every cell is published as occupied.
@@ -12,9 +10,14 @@
 4. A frame whose size doesn't match the background is rejected, and every cell is occupied.
 5. A crash of the library doesn't stop the bridge. Every frame still gets its mask, in order, and
    cells are free again once the library has been rebuilt from the saved file.
-6. The library never calls a cell free if it differs from the background, or can't be seen.
-7. A frame that's `ok` has the same mask before and after any crash, whatever happens to the file.
+6. A real reading beyond the tolerance is never free. Only a dropout frees a cell that can't be seen.
+7. The `ok` masks are just what they'd be had the other frames never been sent, and the library never
+   crashed, whatever happens to the file.
 8. However long the library is out, frames don't pile up behind it, and each gets one mask, in order.
+9. No cell is free within the margin of one that the library called occupied, in this frame or in
+   the last `--hold` `ok` frames before it.
+10. An `ok` mask is the library's answer with its holds and margins, and nothing more.
+11. A frame that waits for a rebuild from the right contents is `ok` if there's time for it.
 
 ## Other rules that a user would notice
 - A rack that stands where it always does is published as free. The planner has its own map of them.
@@ -31,8 +34,8 @@
   again, unless a try is under way. After two failures in a row, counting a crash as one, a frame
   waits for its try only until the next line begins to arrive. It's then `down`, and so is each
   frame until a try succeeds, so a few may be `down` just after the file has been put back.
-- If the file is replaced by a rename while the library is down, or the library crashes in the middle
-  of a rebuild, one more frame may be `down` before the next rebuild starts.
+- A library that only just misses its deadlines isn't out between them. It's ready again after each
+  overdue answer, so the next frame waits too, and a backlog can build.
 - A library that hangs is never killed by the bridge. Killing its process starts a rebuild.
 - The library's process has a supervisor as its parent. If that's killed, there can be no rebuild,
   and the bridge exits with 101.
@@ -41,3 +44,5 @@
   planner can tell a mask's age only by its frame number.
 - A cell that's farther away than its background, as when a pallet has gone, is occupied too.
 - Every line of the background file has to be a whole scan, with its line end. A blank one is an error.
+- At 640x480 the bridge keeps up with 30 frames a second, whatever the dropout, hold and margin are.
+  Its memory doesn't grow with the hold.
