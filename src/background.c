@@ -16,6 +16,8 @@
 // just once, and only a new process has to read it again.
 static floorbg_model *_Atomic first_model;
 
+static atomic_bool has_refused_rebuild;
+
 static bool leads_elsewhere(const char *name, const char *real_path) {
   char now[PATH_MAX];
   return realpath(name, now) && strcmp(now, real_path) != 0;
@@ -23,8 +25,9 @@ static bool leads_elsewhere(const char *name, const char *real_path) {
 
 // The sandbox grants the file that had this path when the process started. If the file was missing
 // then, or has been replaced since, this process can never open it, though the user may read it.
+// A new process could, unless the path now has a link in it.
 static bool needs_new_process(const char *path, int error) {
-  return error == EACCES && access(path, R_OK) == 0;
+  return error == EACCES && access(path, R_OK) == 0 && !leads_elsewhere(path, path);
 }
 
 // Returns NULL, with errno set, if it can't.
@@ -76,13 +79,17 @@ static StetOutcome background_Model_load(Learned learned, StetOutcome ok(Model *
   }
 
   FILE *file = open_saved_file(path);
-  if (!file) return stet_fail("%s", strerror(errno));
+  if (!file) {
+    has_refused_rebuild = true;
+    return stet_fail("%s", strerror(errno));
+  }
 
   unsigned long line;
   floorbg_status status = floorbg_load(file, learned.tolerance, learned.digest.data, &model, &line);
   fclose(file);
 
   if (status == FLOORBG_OK) return ok((Model *)model);
+  has_refused_rebuild = true;
 
   // A file that's damaged has changed too, since it was good at the start.
   if (status != FLOORBG_NO_MEMORY && status != FLOORBG_READ_FAILED) {
@@ -91,6 +98,8 @@ static StetOutcome background_Model_load(Learned learned, StetOutcome ok(Model *
   }
   return fail_to_load(status, line);
 }
+
+static bool background_has_refused_rebuild(void) { return has_refused_rebuild; }
 
 static Grid background_Model_grid(Model *self) {
   const floorbg_model *model = (floorbg_model *)self;

@@ -23,6 +23,10 @@ pub port Background {
   // that same model again, and fails if the file's contents have changed.
   Model.load(learned: Learned) -> Model fails glue.LibraryError
 
+  // A call that panics doesn't say why. This returns true if the library's process has refused a
+  // rebuild, and so false if the call was lost along with an earlier process.
+  has_refused_rebuild() readonly within forever -> Bool
+
   Model.grid(self) readonly -> Grid
 
   // Returns a bit for each cell, which is set if that cell differs from the background.

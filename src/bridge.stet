@@ -5,9 +5,12 @@ import tasks
 import ./background { Background, Model }
 import ./frame { Frame }
 import ./grid { Grid }
-import ./health { Health }
+import ./health { Health, Readiness }
 import ./mask { Mask, is_mask_for, is_set }
 import ./report { Fault, Report }
+
+// Without this, a library that crashes as soon as it starts would take up a whole core.
+const pause_between_crashes = 10ms
 
 // The library has until `deadline` to answer for a frame, which includes any time that it spends
 // being rebuilt. The rebuild carries on after that, and a late answer is dropped. Later frames
@@ -19,30 +22,74 @@ pub fn Bridge.new(take model: Model, deadline: Duration) -> Bridge {
   Bridge { model, grid, deadline }
 }
 
+// Says why the latest wait for the library ended in a panic.
+fn diagnose_stop() -> Readiness {
+  answer = tasks.isolated(() => Background.has_refused_rebuild()) catch tasks.StopReport(_) {
+    return :crashed
+  }
+
+  match answer {
+    :ok(true) | :malformed => :failed
+    :ok(false) => :crashed
+    :timed_out | :canceled => :late
+  }
+}
+
+// Waits until the library is idle, which rebuilds it if it has crashed.
+fn Bridge.try_library_once(self) -> Readiness {
+  answer = tasks.isolated(() => @model.wait_until_idle()) catch tasks.StopReport(_) {
+    return diagnose_stop()
+  }
+
+  match answer {
+    :ok => :ready
+    :malformed => :failed
+    :timed_out | :canceled => :late
+  }
+}
+
+// One crash doesn't show that rebuilds are failing. The library even ends its own process, to be
+// granted a file that was replaced. The runtime only sometimes starts such a rebuild again.
+fn Bridge.try_library(self) -> Readiness {
+  readiness = @try_library_once()
+  if readiness is :crashed { @try_library_once() } else { readiness }
+}
+
 // Waits for the library when a frame no longer does. It runs beside the frames until it's canceled.
 pub fn Bridge.watch(self) {
-  while health.wait_for_check_to_start() {
-    is_ready = tasks.isolated(() => @model.wait_until_idle() is :ok) catch tasks.StopReport(_) {
-      false
-    }
-
-    if is_ready { Health.note_ready() } else { Health.note_stop() }
-  }
+  while health.wait_for_check_to_start() { Health.note(@try_library()) }
 }
 
 // While rebuilds keep failing, each frame starts another, unless one is under way. Even a quick
 // failure may be slower than the camera, so the frame waits for it only until the next one comes.
-// Returns what's left of the frame's deadline.
-fn Bridge.retry_rebuild(self, wait_for_next_frame: fn()) -> Duration {
-  if not Health.try_again() { return @deadline }
+// Until then, it starts one more after each that crashes.
+fn retry_rebuild(wait_for_next_frame: fn()) {
+  if not Health.try_again() { return }
 
-  time_left = tasks.limit_waits(@deadline, () => {
-    tasks.cancel_when(wait_for_next_frame, () => { _ = health.wait_for_check_to_end() })
-    tasks.deadline_left()
+  tasks.cancel_when(wait_for_next_frame, () => {
+    while health.wait_for_check_to_end() and Health.keeps_crashing() {
+      if tasks.sleep(pause_between_crashes) is not :woke or not Health.try_again() { break }
+    }
   })
 
-  if time_left == 0s and Health.is_checking() { Health.note_late() }
-  time_left
+  if tasks.deadline_left() == 0s and Health.is_checking() { Health.note_late() }
+}
+
+// Fails unless the library is ready, or is rebuilt in time. A comparison would start a rebuild too,
+// but then a crash in one couldn't be told from a crash in the other.
+fn Bridge.wait_for_library(self, wait_for_next_frame: fn()) {
+  if Health.fault() is none {
+    readiness = @try_library()
+    if readiness is :ready { return }  // Only an answer ends a run of failures.
+    Health.note(readiness)
+    if readiness is :failed { fail Fault.down }
+  }
+
+  retry_rebuild(wait_for_next_frame)
+  if Health.fault() is some(fault) {
+    _ = tasks.yield_now()  // Input that never has to be waited for would keep `watch` from running.
+    fail fault
+  }
 }
 
 // A crash, a failed rebuild and a mask of the wrong size are all panics, which end only this task.
@@ -54,11 +101,10 @@ fn Bridge.compare_isolated(self, frame: Frame, time_left: Duration) -> Backgroun
 }
 
 fn Bridge.ask_library(self, frame: Frame, wait_for_next_frame: fn()) -> Mask {
-  time_left = @retry_rebuild(wait_for_next_frame)
-  if Health.fault() is some(fault) {
-    _ = tasks.yield_now()  // Input that never has to be waited for would keep `watch` from running.
-    fail fault
-  }
+  time_left = tasks.limit_waits(@deadline, () => {
+    @wait_for_library(wait_for_next_frame)
+    tasks.deadline_left()
+  })
 
   answer = @compare_isolated(frame, time_left) catch tasks.StopReport(_) {
     Health.note_stop()

@@ -58,6 +58,18 @@ test "a mask of the wrong size isn't published, and the bridge carries on" {
   expect bridge.line_for(person_in_aisle) == "1 ok 4x3 0200\n"
 }
 
+test "comparisons that keep failing put the library out, though it's ready before each" {
+  sim.allow_panics(2)
+  bridge = aisle_bridge()
+  for _ in 0..2 {
+    expect Health.fault() is none
+    Background.compare.answer_next(:ok([]))
+    expect bridge.line_for(empty_aisle) == "1 down 4x3 fff0\n"
+  }
+
+  expect Health.fault() == :down
+}
+
 test "calls that overlap each get their own frame's answer" {
   bridge = aisle_bridge()
   frames = List.filled_by(20, index => if index % 2 == 0 { empty_aisle } else { person_in_aisle })

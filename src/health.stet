@@ -6,13 +6,26 @@ import ./report { Fault }
 
 const changed = tasks.Notify.new()
 
-pub shared port Health = History { fault, is_checking, note_late, note_ready, note_stop, try_again }
+pub shared port Health = History {
+  fault,
+  is_checking,
+  keeps_crashing,
+  note,
+  note_late,
+  note_ready,
+  note_stop,
+  try_again,
+}
 
 default Health = History {}
 
 // How many calls in a row have been stopped. The first may have been a crash, which the next call
-// will mend, so it takes two to know that rebuilds are failing.
-type Stops = zero | one | several
+// will mend, so it takes two to know that rebuilds are failing. They're `crashing` if the latest
+// was lost with its process, and not refused.
+type Stops = zero | one | several | crashing
+
+// How a wait for the library, and for any rebuild that it needs, came out.
+pub type Readiness = ready | failed | crashed | late
 
 // Why `Bridge.watch` is waiting for the library, if it is.
 type Check = idle | overdue | retrying
@@ -21,10 +34,26 @@ pub type History { stops: Stops = :zero, check: Check = :idle }
 
 // What a frame gets in place of an answer, or none if the library should be asked.
 pub fn History.fault(self) -> Fault? {
-  if @check is :overdue { :late } else if @stops is :several { :down } else { none }
+  if @check is :overdue { :late } else if @keeps_failing() { :down } else { none }
 }
 
 pub fn History.is_checking(self) -> Bool { @check is not :idle }
+
+fn History.keeps_failing(self) -> Bool { @stops is :several | :crashing }
+
+pub fn History.keeps_crashing(self) -> Bool { @stops is :crashing }
+
+pub fn History.note(edit self, readiness: Readiness) {
+  match readiness {
+    :ready => @note_ready()
+    :failed => @note_stop()
+    :late => @note_late()
+    :crashed => {
+      @stops = :crashing
+      @set_check(:idle)
+    }
+  }
+}
 
 pub fn History.note_late(edit self) { @set_check(:overdue) }
 
@@ -40,7 +69,7 @@ pub fn History.note_stop(edit self) {
 
 // Asks for another rebuild, and returns true, if they've been failing and none is under way.
 pub fn History.try_again(edit self) -> Bool {
-  if @stops is not :several or @is_checking() { return false }
+  if not @keeps_failing() or @is_checking() { return false }
   @set_check(:retrying)
   true
 }

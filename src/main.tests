@@ -113,6 +113,8 @@ shared type SlowLibrary { busy_until: MonotonicTime? = none }
 SlowLibrary is Background {
   forward learn, load, grid
 
+  fn has_refused_rebuild(self) -> Background.has_refused_rebuild { :ok(false) }
+
   fn compare(edit self, _model: Model, frame: Frame) -> Background.compare {
     @busy_until = Clock.monotonic() + Duration.from_ms(frame.depths[0])
     Sim.delay(Int(frame.depths[0]))
@@ -175,8 +177,9 @@ test "a replay is answered in full, however far behind a slow library falls" wit
   }
 }
 
-// While it's out, a library either hangs, or takes some milliseconds to fail at each rebuild.
-type Trouble = hangs | fails_after(FailureMs)
+// While it's out, a library either hangs, or takes some milliseconds to fail or crash at each
+// rebuild.
+type Trouble = hangs | fails_after(FailureMs) | crashes_after(FailureMs)
 type FailureMs = Int where 0 <= it <= 400
 type IntervalMs = Int where 10 <= it <= 60
 type OutageMs = Int where 0 <= it <= 3000
@@ -197,6 +200,12 @@ TroubledLibrary is Background {
     @suffer()
     :ok
   }
+
+  // A panic can't be delayed, so this call, which follows each one, takes the failure's time.
+  fn has_refused_rebuild(self) -> Background.has_refused_rebuild {
+    if @trouble is :fails_after(ms) | :crashes_after(ms) { Sim.delay(ms) }
+    :ok(@trouble is :fails_after(_))
+  }
 }
 
 fn TroubledLibrary.suffer(self) {
@@ -204,10 +213,7 @@ fn TroubledLibrary.suffer(self) {
   if time_left <= 0s or time_left > @outage { return }
   match @trouble {
     :hangs => Sim.delay(time_left.ms())
-    :fails_after(ms) => {
-      Sim.delay(ms)
-      panic("the rebuild failed")
-    }
+    :fails_after(_) | :crashes_after(_) => panic("the rebuild failed")
   }
 }
 
@@ -226,6 +232,11 @@ test "frames don't pile up behind a library that's out" (
     :hangs => (deadline + 10ms, back_at + 10ms)
     :fails_after(ms) =>
       (min(Duration.from_ms(ms), deadline) * 2 + 10ms, back_at + Duration.from_ms(ms) + 10ms)
+    // After two crashes, a frame goes on trying until the next one comes.
+    :crashes_after(ms) => (
+      min(Duration.from_ms(max(2 * ms, interval_ms)), deadline) + 10ms,
+      back_at + Duration.from_ms(ms) + 10ms,
+    )
   }
 
   with Background = TroubledLibrary { trouble, outage, back_at } {
@@ -253,6 +264,37 @@ test "frames don't pile up behind a library that's out" (
           or is_during_outage and line == "{index + 1} late 4x3 fff0"
           or is_during_outage and trouble is not :hangs and line == "{index + 1} down 4x3 fff0"
       }
+    })
+  }
+}
+
+test "a frame waits through any number of crashes in a rebuild, if there's time" (
+  crash_ms: IntervalMs,
+  outage_ms: OutageMs,
+) with scenarios {
+  outage = Duration.from_ms(outage_ms)
+  back_at = Clock.monotonic() + outage
+  with Background = TroubledLibrary { trouble: :crashes_after(crash_ms), outage, back_at } {
+    with_tool(() => {
+      sim.allow_panics(1000)
+      expect run_command(aisle, input: empty_aisle).stdout == "1 ok 4x3 0000\n"
+    })
+  }
+}
+
+test "one crash in a rebuild costs no frame, even with the next one waiting" with scenarios {
+  back_at = Clock.monotonic() + 1s
+  with Background = TroubledLibrary { trouble: :crashes_after(400), outage: 300ms, back_at } {
+    with_tool(() => {
+      sim.allow_panics(1)
+      sim.set_max_delay(0s)
+      process = start_command(aisle)
+      scenarios.wait(800ms)
+      process.type_text(empty_aisle.repeat(2))
+      process.close_input()
+      expect process.wait_for_exit(1m) == 0
+      expect process.stdout() == "1 ok 4x3 0000\n2 ok 4x3 0000\n"
+      expect Background.has_refused_rebuild.calls.size == 1
     })
   }
 }

@@ -43,17 +43,15 @@ def check_history(rng, width, height):
 
         is_down = False
         for contents in [draw_contents(rng, width, height, scans) for _ in range(5)] + [learned]:
-            write = rng.choice([save, overwrite])
-            write("floor", contents)
-            ask = bridge.ask_across_restart if is_down and write is save else bridge.ask
+            rng.choice([save, overwrite])("floor", contents)
             if not is_down:  # Until a crash, the change has no effect.
                 bridge.expect(frames[0], answers[0])
                 bridge.crash_library()
 
             logged = len(read_log())
             is_down = contents != learned
-            assert ask(frames[0]) == (down if is_down else answers[0])
-            bridge.expect(frames[1], down if is_down else answers[1])
+            for frame, answer in zip(frames, answers):
+                bridge.expect(frame, down if is_down else answer)
             if is_down:
                 wait_until(lambda: says_it_has_changed(read_log()[logged:]))
 

@@ -20,6 +20,17 @@ def start(deadline="1m"):
     return bridge
 
 
+def open_once_its_read(pipe):
+    """A plain `open` would wait forever if no rebuild came."""
+    limit = time.monotonic() + 60
+    while True:
+        try:
+            return os.fdopen(os.open(pipe, os.O_WRONLY | os.O_NONBLOCK), "w")
+        except OSError:
+            assert time.monotonic() < limit, "no rebuild was started"
+            time.sleep(0.005)
+
+
 def test_the_library_is_rebuilt_after_each_crash():
     with start() as bridge:
         for _ in range(20):
@@ -57,10 +68,23 @@ def test_a_crash_in_the_middle_of_a_rebuild_starts_another():
         with open("floor", "w"):  # This returns once the library has opened its end.
             save("floor", EMPTY)
             bridge.crash_library()
+        assert bridge.receive() == "ok 3x1 40"
 
-        # The runtime may leave the new rebuild to the next frame.
-        published = bridge.receive()
-        assert (bridge.ask(PERSON) if published == DOWN else published) == "ok 3x1 40"
+
+def test_a_frame_waits_through_crash_after_crash_in_its_rebuild():
+    for count in (2, 3, 4, 5, 12):
+        with start() as bridge:
+            stall_rebuilds("floor")
+            bridge.crash_library()
+            bridge.send(PERSON)
+            for crashes_left in reversed(range(count)):
+                with open_once_its_read("floor"):
+                    if crashes_left:  # Closing this pipe mustn't end the next rebuild's read.
+                        stall_rebuilds("floor")
+                    else:
+                        save("floor", EMPTY)
+                    bridge.crash_library()
+            assert bridge.receive() == "ok 3x1 40"
 
 
 def test_a_crash_in_the_middle_of_a_comparison_frees_no_cell():
@@ -131,7 +155,7 @@ def test_a_rebuild_with_another_grid_frees_no_cell():
         bridge.expect(EMPTY, DOWN)
         bridge.expect(turned, "wrong-size 3x1 e0")
         save("floor", EMPTY)
-        assert bridge.ask_across_restart(PERSON) == "ok 3x1 40"
+        bridge.expect(PERSON, "ok 3x1 40")
 
 
 def test_every_cell_is_occupied_until_a_damaged_file_is_mended():
@@ -151,7 +175,7 @@ def test_cells_are_free_again_once_a_missing_file_is_put_back():
         for _ in range(3):
             bridge.expect(EMPTY, DOWN)
         save("floor", EMPTY)
-        assert bridge.ask_across_restart(PERSON) == "ok 3x1 40"
+        bridge.expect(PERSON, "ok 3x1 40")
 
 
 def test_cells_are_free_again_once_a_damaged_file_is_replaced():
@@ -160,7 +184,23 @@ def test_cells_are_free_again_once_a_damaged_file_is_replaced():
         bridge.crash_library()
         bridge.expect(EMPTY, DOWN)
         save("floor", EMPTY)
-        assert bridge.ask_across_restart(PERSON) == "ok 3x1 40"
+        bridge.expect(PERSON, "ok 3x1 40")
+
+
+def test_a_frame_doesnt_wait_for_a_file_that_no_process_could_read():
+    save("elsewhere", EMPTY)
+    for put, remove in [(os.mkdir, os.rmdir), (lambda path: link(path, "elsewhere"), os.remove)]:
+        with start() as bridge:
+            os.remove("floor")
+            put("floor")
+            bridge.crash_library()
+            sent = time.monotonic()
+            for _ in range(3):
+                bridge.expect(EMPTY, DOWN)
+            assert time.monotonic() - sent < 30
+            remove("floor")
+            save("floor", EMPTY)
+            bridge.expect(PERSON, "ok 3x1 40")
 
 
 def test_the_library_is_rebuilt_after_a_link_to_its_file_is_pointed_elsewhere():

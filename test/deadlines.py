@@ -75,4 +75,15 @@ def test_the_deadline_covers_a_rebuild_that_follows_failed_ones():
     expect_late_masks(8, 1, take_out, "1s", 1)
 
 
+def test_the_deadline_covers_a_rebuild_from_a_file_that_was_replaced_while_it_was_down():
+    def take_out(bridge):
+        overwrite("floor", "")
+        bridge.crash_library()
+        for _ in range(3):
+            bridge.expect("8x1" + " 3000" * 8 + "\n", "down 8x1 ff")
+        stall_rebuilds("floor")
+
+    expect_late_masks(8, 1, take_out, "1s", 1)
+
+
 run_tests(globals())

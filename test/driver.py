@@ -113,13 +113,6 @@ class Bridge:
 
         wait_until(is_answered)
 
-    def ask_across_restart(self, line):
-        """For when the library's process ends in the middle of a rebuild, as it does to be granted
-        a file that was replaced while it was down. The runtime usually starts that rebuild again,
-        but may leave it to the next frame."""
-        published = self.ask(line)
-        return self.ask(line) if published.startswith("down ") else published
-
     def supervisor(self):
         """Returns the id of the process that stands between the bridge and the library."""
         return only_child(self.process.pid)

@@ -82,14 +82,13 @@ def check_history(rng, top, folder, name):
             else:
                 history.append(change_something(rng, top, learned))
 
-            ask = bridge.ask_across_restart if expected == DOWN else bridge.ask
             if expected != DOWN:  # While the library is down, each frame tries a rebuild anyway.
                 bridge.crash_library()
 
             # Links are followed once, at the start. So only what's now at `saved` counts.
             is_there = os.path.isfile(saved) and os.path.realpath(saved) == saved
             expected = answer_from(saved) if is_there and open(saved).read() == learned else DOWN
-            assert ask(EMPTY) == expected, history
+            assert bridge.ask(EMPTY) == expected, history
 
 
 rng = random.Random(1)
