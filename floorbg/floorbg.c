@@ -240,9 +240,99 @@ size_t floorbg_mask_size(const floorbg_model *model) {
   return ((size_t)model->width * model->height + 7) / 8;
 }
 
+static int has_bit(const unsigned char *bits, size_t cell) {
+  return bits[cell / 8] & (0x80 >> cell % 8);
+}
+
+static void set_bit(unsigned char *bits, size_t cell) {
+  bits[cell / 8] |= (unsigned char)(0x80 >> cell % 8);
+}
+
+static void clear_bit(unsigned char *bits, size_t cell) {
+  bits[cell / 8] &= (unsigned char)~(0x80 >> cell % 8);
+}
+
+/* A search for the dropouts in one frame's mask. */
+typedef struct {
+  const floorbg_model *model;
+  const unsigned short *depths;
+  unsigned char *mask;
+  unsigned char *kept; /* A bit for each cell whose patch has turned out not to be a dropout. */
+  size_t *patch;       /* The cells that have been found so far in the current patch. */
+  size_t size, limit;
+} dropout_search;
+
+/* Moves an occupied cell from the mask to the patch, or returns 0 if that can't be a dropout. */
+static int add_to_patch(dropout_search *search, size_t cell) {
+  if (search->depths[cell] != NO_READING || search->model->background[cell] == NO_READING) return 0;
+  if (search->size == search->limit || has_bit(search->kept, cell)) return 0;
+
+  clear_bit(search->mask, cell);
+  search->patch[search->size++] = cell;
+  return 1;
+}
+
+/* Does the same for each occupied cell around this one. */
+static int add_neighbors(dropout_search *search, size_t cell) {
+  size_t width = search->model->width, height = search->model->height;
+  size_t row = cell / width, column = cell % width, y, x;
+
+  for (y = row > 0 ? row - 1 : 0; y <= row + 1 && y < height; y++) {
+    for (x = column > 0 ? column - 1 : 0; x <= column + 1 && x < width; x++) {
+      if (has_bit(search->mask, y * width + x) && !add_to_patch(search, y * width + x)) return 0;
+    }
+  }
+  return 1;
+}
+
+/* Frees this occupied cell's patch if it's a dropout. Otherwise the cells that were found go back,
+ * and are marked as kept, so that no cell is searched twice however large the limit is. */
+static void judge_patch(dropout_search *search, size_t cell) {
+  size_t at;
+  int is_dropout;
+
+  search->size = 0;
+  is_dropout = add_to_patch(search, cell);
+  for (at = 0; is_dropout && at < search->size; at++) {
+    is_dropout = add_neighbors(search, search->patch[at]);
+  }
+  if (is_dropout) return;
+
+  for (at = 0; at < search->size; at++) {
+    set_bit(search->mask, search->patch[at]);
+    set_bit(search->kept, search->patch[at]);
+  }
+}
+
+static floorbg_status free_dropouts(const floorbg_model *model, const unsigned short *depths,
+                                    unsigned short dropout, unsigned char *mask) {
+  size_t cells = (size_t)model->width * model->height, cell;
+  floorbg_status status = FLOORBG_NO_MEMORY;
+  dropout_search search;
+
+  search.limit = dropout < cells ? dropout : cells - 1; /* The whole grid is never a dropout. */
+  if (search.limit == 0) return FLOORBG_OK;
+
+  search.model = model;
+  search.depths = depths;
+  search.mask = mask;
+  search.kept = malloc(floorbg_mask_size(model));
+  search.patch = malloc(search.limit * sizeof *search.patch);
+  if (search.kept && search.patch) {
+    memset(search.kept, 0, floorbg_mask_size(model));
+    for (cell = 0; cell < cells; cell++) {
+      if (has_bit(mask, cell)) judge_patch(&search, cell);
+    }
+    status = FLOORBG_OK;
+  }
+  free(search.kept);
+  free(search.patch);
+  return status;
+}
+
 floorbg_status floorbg_compare(const floorbg_model *model, unsigned short width,
                                unsigned short height, const unsigned short *depths,
-                               unsigned char *mask) {
+                               unsigned short dropout, unsigned char *mask) {
   size_t cells = (size_t)width * height, cell;
 
   if (width != model->width || height != model->height) return FLOORBG_WRONG_SIZE;
@@ -250,8 +340,8 @@ floorbg_status floorbg_compare(const floorbg_model *model, unsigned short width,
   memset(mask, 0, floorbg_mask_size(model));
   for (cell = 0; cell < cells; cell++) {
     if (!is_same_depth(depths[cell], model->background[cell], model->tolerance)) {
-      mask[cell / 8] |= (unsigned char)(0x80 >> cell % 8);
+      set_bit(mask, cell);
     }
   }
-  return FLOORBG_OK;
+  return free_dropouts(model, depths, dropout, mask);
 }

@@ -55,9 +55,14 @@ size_t floorbg_mask_size(const floorbg_model *model);
  * byte, and unused trailing bits are 0. A cell's bit is 1 if its depth differs from the background,
  * if it has no reading, or if its background couldn't be learned.
  *
- * Returns FLOORBG_WRONG_SIZE, and leaves `mask` alone, if the frame's size isn't the model's. */
+ * Such cells that are joined at sides or corners make a patch. A patch is a dropout, and its bits
+ * are 0 after all, if it has at most `dropout` cells, each has a background but no reading, and it
+ * isn't the whole grid.
+ *
+ * Returns FLOORBG_WRONG_SIZE, and leaves `mask` alone, if the frame's size isn't the model's. After
+ * FLOORBG_NO_MEMORY, `mask` isn't the answer. */
 floorbg_status floorbg_compare(const floorbg_model *model, unsigned short width,
                                unsigned short height, const unsigned short *depths,
-                               unsigned char *mask);
+                               unsigned short dropout, unsigned char *mask);
 
 #endif

@@ -110,16 +110,18 @@ static Grid background_Model_grid(Model *self) {
 static pthread_mutex_t comparing = PTHREAD_MUTEX_INITIALIZER;
 
 // A Frame's type guarantees that its sides fit in 16 bits, and that it has a depth for each cell.
-static StetOutcome background_Model_compare(Model *self, Frame frame, StetOutcome ok(Bytes result)) {
+static StetOutcome background_Model_compare(Model *self, Frame frame, uint16_t dropout,
+                                            StetOutcome ok(Bytes result)) {
   const floorbg_model *model = (floorbg_model *)self;
   size_t size = floorbg_mask_size(model);
   uint8_t *mask = stet_allocate(size);
 
   pthread_mutex_lock(&comparing);
   floorbg_status status =
-      floorbg_compare(model, frame.grid.width, frame.grid.height, frame.depths.data, mask);
+      floorbg_compare(model, frame.grid.width, frame.grid.height, frame.depths.data, dropout, mask);
   pthread_mutex_unlock(&comparing);
-  if (status != FLOORBG_OK) return fail_with_WrongSize((WrongSize){});
+  if (status == FLOORBG_WRONG_SIZE) return fail_with_WrongSize((WrongSize){});
+  if (status != FLOORBG_OK) return stet_fail("%s", floorbg_message(status));
   return ok((Bytes){.data = mask, .size = size});
 }
 

@@ -29,8 +29,10 @@ pub port Background {
 
   Model.grid(self) readonly -> Grid
 
-  // Returns a bit for each cell, which is set if that cell differs from the background.
-  Model.compare(self, frame: Frame) readonly within forever -> ok(List<u8>) | failed(WrongSize)
+  // Returns a bit for each cell, which is set if that cell differs from the background, or
+  // can't be seen and isn't in a dropout of at most `dropout` cells.
+  Model.compare(self, frame: Frame, dropout: u16) readonly within forever
+    -> ok(List<u8>) | failed(WrongSize)
     guarded claim if result is :ok(bytes) { bytes.size == frame.grid.mask_size() }
 
   // Returns once any rebuild is done, and so is any comparison whose caller stopped waiting.

@@ -48,39 +48,48 @@ fn aisle_with(cell: Int, depth: u16) -> Frame {
 
 test "racks and pallets are background, and a person isn't" {
   model = load_aisle()
-  expect model.compare(Frame { grid: aisle, depths: aisle_background }) == :ok([0, 0])
-  expect model.compare(aisle_with(6, 1250)) == :ok([0b0000_0010, 0])
-  expect model.compare(aisle_with(11, 1250)) == :ok([0, 0b0001_0000])
+  expect model.compare(Frame { grid: aisle, depths: aisle_background }, 0) == :ok([0, 0])
+  expect model.compare(aisle_with(6, 1250), 0) == :ok([0b0000_0010, 0])
+  expect model.compare(aisle_with(11, 1250), 0) == :ok([0, 0b0001_0000])
 }
 
 test "someone who was in one of the scans is still seen in the same place" {
-  expect load_aisle().compare(aisle_with(5, each(1300, 2000, 2433))) == :ok([0b0000_0100, 0])
+  expect load_aisle().compare(aisle_with(5, each(1300, 2000, 2433)), 0) == :ok([0b0000_0100, 0])
 }
 
 test "a depth may be off by the tolerance in either direction, and no more" {
   model = load_aisle()
-  expect model.compare(aisle_with(0, each(950, 1050))) == :ok([0, 0])
-  expect model.compare(aisle_with(0, each(949, 1051))) == :ok([0x80, 0])
+  expect model.compare(aisle_with(0, each(950, 1050)), 0) == :ok([0, 0])
+  expect model.compare(aisle_with(0, each(949, 1051)), 0) == :ok([0x80, 0])
 }
 
 test "a cell with no reading is occupied, however wide the tolerance is" {
-  expect load_aisle(65_535).compare(aisle_with(0, 0)) == :ok([0x80, 0])
+  expect load_aisle(65_535).compare(aisle_with(0, 0), 0) == :ok([0x80, 0])
+}
+
+test "a dropout frees a missing reading, but never a real one or one with no background" {
+  dropout: u16 = each(1, 65_535)
+  expect load_aisle().compare(aisle_with(each(0..12), 0), dropout) == :ok([0, 0])
+  expect load_aisle().compare(aisle_with(0, each(1, 949)), dropout) == :ok([0x80, 0])
+  expect load_aisle(0).compare(aisle_with(0, 0), dropout) == :ok([0xff, 0xf0])
 }
 
 test "a cell whose scans disagree is always occupied" {
-  expect load_aisle(0).compare(Frame { grid: aisle, depths: aisle_background }) == :ok([0xff, 0xf0])
+  expect load_aisle(0).compare(Frame { grid: aisle, depths: aisle_background }, 0)
+    == :ok([0xff, 0xf0])
 }
 
 test "the library refuses a frame of another size" {
   grid =
     each(Grid { width: 3, height: 4 }, Grid { width: 4, height: 2 }, Grid { width: 9, height: 3 })
   frame = Frame { grid, depths: List.filled(grid.cell_count(), u16(3000)) }
-  expect load_aisle().compare(frame) == :failed(WrongSize {})
+  expect load_aisle().compare(frame, 0) == :failed(WrongSize {})
 }
 
 test "exactly the cells that moved too far are marked" (offsets: [i8; 12]) {
   depths = List.filled_by(12, cell => u16(Int(aisle_background[cell]) + offsets[cell]))
-  :ok(bytes) = load_aisle().compare(Frame { grid: aisle, depths }) else panic("there was no mask")
+  :ok(bytes) =
+    load_aisle().compare(Frame { grid: aisle, depths }, 0) else panic("there was no mask")
 
   bits = bytes.map(byte => byte.to_radix(2, 8)).join("")
   expected = offsets.map(offset => if Int(offset).abs() > 50 { "1" } else { "0" }).join("")

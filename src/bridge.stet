@@ -15,11 +15,11 @@ const pause_between_crashes = 10ms
 // The library has until `deadline` to answer for a frame, which includes any time that it spends
 // being rebuilt. The rebuild carries on after that, and a late answer is dropped. Later frames
 // don't wait for either.
-pub type Bridge { model: Model, pub readonly grid: Grid, deadline: Duration }
+pub type Bridge { model: Model, pub readonly grid: Grid, deadline: Duration, dropout: u16 }
 
-pub fn Bridge.new(take model: Model, deadline: Duration) -> Bridge {
+pub fn Bridge.new(take model: Model, deadline: Duration, dropout: u16) -> Bridge {
   grid = model.grid()
-  Bridge { model, grid, deadline }
+  Bridge { model, grid, deadline, dropout }
 }
 
 // Says why the latest wait for the library ended in a panic.
@@ -95,9 +95,9 @@ fn Bridge.wait_for_library(self, wait_for_next_frame: fn()) {
 // A crash, a failed rebuild and a mask of the wrong size are all panics, which end only this task.
 fn Bridge.compare_isolated(self, frame: Frame, time_left: Duration) -> Background.compare
     fails tasks.StopReport {
-  claim if succeeds { Background.compare(_, frame) returned result }
+  claim if succeeds { Background.compare(_, frame, @dropout) returned result }
 
-  tasks.isolated(() => tasks.limit_waits(time_left, () => @model.compare(frame)))
+  tasks.isolated(() => tasks.limit_waits(time_left, () => @model.compare(frame, @dropout)))
 }
 
 fn Bridge.ask_library(self, frame: Frame, wait_for_next_frame: fn()) -> Mask {
@@ -127,7 +127,7 @@ pub fn Bridge.assess(self, line: [u8], wait_for_next_frame: fn()) -> Report {
   // A cell is free only if the library said so during this call, about this line's frame.
   claim every cell in 0..@grid.cell_count() {
     is_set(result.mask.bytes, cell)
-      or any Background.compare(_, asked) returned :ok(bytes) {
+      or any Background.compare(_, asked, _) returned :ok(bytes) {
         Frame.parse(line, @grid) returned asked and not is_set(bytes, cell)
       }
   }

@@ -1,4 +1,4 @@
-// floorbridge [--tolerance MM] [--deadline TIME] BACKGROUND
+// floorbridge [--tolerance MM] [--deadline TIME] [--dropout CELLS] BACKGROUND
 //
 // Reads depth frames from standard input, and publishes a mask for each on standard output.
 import cli
@@ -25,12 +25,16 @@ data Options {
   background: cli.File,        // scans of the empty floor, with one on each line
   tolerance: u16 = 50,         // how many millimeters a depth may differ from the background
   deadline: Deadline = 100ms,  // how long to wait for the library, before every cell is occupied
+  dropout: u16 = 0,            // the largest patch of missing readings that counts as free
 }
 
 type Deadline = Duration where it > 0s, "has to be more than 0"
 
 Options is cli.Cli {
-  background as "BACKGROUND", tolerance as "--tolerance MM", deadline as "--deadline TIME"
+  background as "BACKGROUND",
+  tolerance as "--tolerance MM",
+  deadline as "--deadline TIME",
+  dropout as "--dropout CELLS"
 }
 
 type Failure = read_failed(io.Error) | write_failed(io.Error)
@@ -56,7 +60,7 @@ fn publish_frame(bridge: Bridge, frame_number: Int, line: [u8], wait_for_next_fr
       and is_mask_for(bridge.grid, published.mask)
       and every cell in 0..bridge.grid.cell_count() {
         is_set(published.mask, cell)
-          or any Background.compare(_, asked) returned :ok(answer) {
+          or any Background.compare(_, asked, _) returned :ok(answer) {
             Frame.parse(line, bridge.grid) returned asked and not is_set(answer, cell)
           }
       }
@@ -130,6 +134,6 @@ fn main() -> u8 {
 
   // Dropping the bridge, or returning, would wait for the library to free its model, and exit with
   // 101 if it's hung. The library has nothing to save, so the program quits with the model open.
-  bridge = Bridge(model, options.deadline)
+  bridge = Bridge(model, options.deadline, options.dropout)
   tasks.quit(tasks.cancel_when(() => run(bridge), () => bridge.watch()))
 }

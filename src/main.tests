@@ -83,6 +83,17 @@ test "the tolerance can be set" with scenarios {
   })
 }
 
+test "a count is a whole number from 0 to 65535" with scenarios {
+  option = each("--tolerance", "--dropout")
+  with_tool(() => {
+    for good in ["0", "65535"] { expect run_command("{aisle} {option} {good}").exit_code == 0 }
+    for wrong in ["65536", "-1", "1.5", "1e3", "0x10", "1_0", "many", ""] {
+      run = run_command("{aisle} {option} {wrong}", input: empty_aisle)
+      expect run.exit_code == 2 and run.stdout == ""
+    }
+  })
+}
+
 test "a deadline that nothing could meet is refused" with scenarios {
   with_tool(() => {
     expect run_command("testdata/aisle.txt --deadline 0s").exit_code == 2
@@ -115,7 +126,7 @@ SlowLibrary is Background {
 
   fn has_refused_rebuild(self) -> Background.has_refused_rebuild { :ok(false) }
 
-  fn compare(edit self, _model: Model, frame: Frame) -> Background.compare {
+  fn compare(edit self, _model: Model, frame: Frame, _dropout: u16) -> Background.compare {
     @busy_until = Clock.monotonic() + Duration.from_ms(frame.depths[0])
     Sim.delay(Int(frame.depths[0]))
     :ok([0, 0])
@@ -190,7 +201,7 @@ shared type TroubledLibrary { trouble: Trouble, outage: Duration, back_at: Monot
 TroubledLibrary is Background {
   forward learn, load, grid
 
-  fn compare(self, _model: Model, _frame: Frame) -> Background.compare {
+  fn compare(self, _model: Model, _frame: Frame, _dropout: u16) -> Background.compare {
     @suffer()
     Sim.delay(2)
     :ok([0, 0])

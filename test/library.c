@@ -42,7 +42,7 @@ static floorbg_status load(const char *text, size_t size, unsigned short toleran
 }
 
 /* With no readings at all, each cell is occupied, whatever was in the mask before. */
-static void expect_blind_frame_is_occupied(const floorbg_model *model) {
+static void expect_blind_frame_is_occupied(const floorbg_model *model, unsigned short dropout) {
   unsigned short width = floorbg_width(model), height = floorbg_height(model);
   size_t cells = (size_t)width * height, size = floorbg_mask_size(model), bit;
   unsigned short *depths = calloc(cells, sizeof *depths);
@@ -50,7 +50,7 @@ static void expect_blind_frame_is_occupied(const floorbg_model *model) {
 
   assert(cells <= 8 * size && 8 * size < cells + 8);
   memset(mask, 0x55, size);
-  assert(floorbg_compare(model, width, height, depths, mask) == FLOORBG_OK);
+  assert(floorbg_compare(model, width, height, depths, dropout, mask) == FLOORBG_OK);
   for (bit = 0; bit < 8 * size; bit++) {
     assert(((mask[bit / 8] >> (7 - bit % 8)) & 1) == (bit < cells));
   }
@@ -70,7 +70,7 @@ static void test_a_cell_is_free_only_near_its_background(long floor, long tolera
     unsigned char mask = 0x55;
     int is_free = floor != 0 && depth != 0 && labs(depth - floor) <= tolerance;
 
-    assert(floorbg_compare(model, 1, 1, &reading, &mask) == FLOORBG_OK);
+    assert(floorbg_compare(model, 1, 1, &reading, 0, &mask) == FLOORBG_OK);
     assert(mask == (is_free ? 0 : 0x80));
   }
   floorbg_free(model);
@@ -101,7 +101,8 @@ static void test_a_file_with_any_byte_damaged_is_refused_or_safe_to_use(void) {
       if (load(damaged, strlen(two_scans), 50, &model) != FLOORBG_OK) continue;
 
       assert(byte != 0 && strchr("0123456789x \t\r\n", byte));
-      expect_blind_frame_is_occupied(model);
+      expect_blind_frame_is_occupied(model, 0);
+      expect_blind_frame_is_occupied(model, 65535);
       floorbg_free(model);
     }
   }
@@ -145,7 +146,53 @@ static void test_each_allocation_may_fail(void) {
 
   allocations_left = -1;
   assert(index > 0 && status == FLOORBG_OK);
-  expect_blind_frame_is_occupied(model);
+  expect_blind_frame_is_occupied(model, 0);
+  expect_blind_frame_is_occupied(model, 65535);
+  floorbg_free(model);
+}
+
+static void test_each_allocation_of_a_comparison_may_fail(void) {
+  static const unsigned short depths[] = {0, 7};
+  floorbg_model *model;
+  floorbg_status status;
+  unsigned char mask;
+  long index;
+
+  assert(load("2x1 7 7\n", 8, 50, &model) == FLOORBG_OK);
+  for (index = 0;; index++) {
+    allocations_left = index;
+    status = floorbg_compare(model, 2, 1, depths, 1, &mask);
+    if (allocations_left >= 0) break;
+    assert(status == FLOORBG_NO_MEMORY);
+  }
+
+  allocations_left = -1;
+  assert(index > 0 && status == FLOORBG_OK && mask == 0);
+  floorbg_free(model);
+}
+
+/* Tries every frame of floor, people and gaps. Whatever a dropout is, it mustn't free a person, or
+ * a gap that touches one. */
+static void test_no_dropout_frees_a_person_or_a_gap_beside_one(unsigned short dropout) {
+  static const char scan[] = "3x3 900 900 900 900 900 900 900 900 900\n";
+  static const unsigned short kinds[] = {0, 100, 900};
+  unsigned short depths[9];
+  unsigned char mask[2];
+  floorbg_model *model;
+  int frame, digits, person, cell;
+
+  assert(load(scan, strlen(scan), 50, &model) == FLOORBG_OK);
+  for (frame = 0; frame < 19683; frame++) {
+    for (cell = 0, digits = frame; cell < 9; cell++, digits /= 3) depths[cell] = kinds[digits % 3];
+    assert(floorbg_compare(model, 3, 3, depths, dropout, mask) == FLOORBG_OK);
+    for (person = 0; person < 9; person++) {
+      for (cell = 0; cell < 9 && depths[person] == 100; cell++) {
+        int is_near = abs(cell / 3 - person / 3) <= 1 && abs(cell % 3 - person % 3) <= 1;
+
+        if (is_near && depths[cell] != 900) assert((mask[cell / 8] >> (7 - cell % 8)) & 1);
+      }
+    }
+  }
   floorbg_free(model);
 }
 
@@ -170,6 +217,9 @@ int main(void) {
   test_a_file_with_any_byte_damaged_is_refused_or_safe_to_use();
   test_a_change_to_any_depth_is_noticed();
   test_each_allocation_may_fail();
+  test_each_allocation_of_a_comparison_may_fail();
+  test_no_dropout_frees_a_person_or_a_gap_beside_one(2);
+  test_no_dropout_frees_a_person_or_a_gap_beside_one(65535);
   test_a_failed_read_isnt_taken_for_the_end_of_the_file();
   return 0;
 }

@@ -1,0 +1,75 @@
+#!/usr/bin/env python3
+"""Compares the built program with a plain version of README.md's rules for its options, on
+generated floors. Here a cell is a pair of its row and its column."""
+import itertools
+import random
+
+from driver import Bridge, frame_line, save
+
+FLOOR, PERSON, NOTHING = 3000, 1250, 0
+
+
+def around(cell, distance):
+    return itertools.product(*(range(at - distance, at + distance + 1) for at in cell))
+
+
+def patches(occupied):
+    left = set(occupied)
+    while left:
+        patch = [left.pop()]
+        for cell in patch:
+            neighbors = left.intersection(around(cell, 1))
+            left -= neighbors
+            patch += neighbors
+        yield patch
+
+
+class Plain:
+    def __init__(self, rng, width, height):
+        self.rng, self.width, self.height = rng, width, height
+        self.cells = list(itertools.product(range(height), range(width)))
+        unlearned = rng.choice([0, 0, 0.05])
+        self.floor = {cell: NOTHING if rng.random() < unlearned else FLOOR for cell in self.cells}
+        self.dropout = rng.choice([0, 1, 2, 3, 5, 8, width * height - 1, width * height, 65535])
+        self.options = ["--dropout", str(self.dropout)]
+
+    def line(self, frame):
+        return frame_line(self.width, self.height, frame.values())
+
+    def published(self, status, occupied):
+        bits = "".join("1" if cell in occupied else "0" for cell in self.cells)
+        bits += "0" * (-len(bits) % 8)
+        return f"{status} {self.width}x{self.height} {int(bits, 2):0{len(bits) // 4}x}"
+
+    def draw_frame(self):
+        weights = [1, self.rng.choice([0, 0, 0.02, 0.1]), self.rng.choice([0, 0.05, 0.3, 1, 50])]
+        depths = self.rng.choices([FLOOR, PERSON, NOTHING], weights, k=len(self.cells))
+        return dict(zip(self.cells, depths))
+
+    def answer(self, frame):
+        def is_dropout(patch):
+            return (len(patch) <= self.dropout and len(patch) < len(self.cells)
+                    and all(frame[cell] == NOTHING and self.floor[cell] == FLOOR for cell in patch))
+
+        occupied = {cell for cell in self.cells if (frame[cell], self.floor[cell]) != (FLOOR, FLOOR)}
+        return {cell for patch in patches(occupied) if not is_dropout(patch) for cell in patch}
+
+    def expect_ok(self, bridge):
+        frame = self.draw_frame()
+        bridge.expect(self.line(frame), self.published("ok", self.answer(frame)))
+
+
+def check_floor(rng, width, height, frame_count):
+    plain = Plain(rng, width, height)
+    save("floor", plain.line(plain.floor))
+    with Bridge("floor", *plain.options) as bridge:
+        for _ in range(frame_count):
+            plain.expect_ok(bridge)
+
+
+rng = random.Random(1)
+for _ in range(300):
+    check_floor(rng, rng.randint(1, 12), rng.randint(1, 12), 20)
+
+for width, height in [(2000, 1), (1, 2000), (61, 47)] * 3:
+    check_floor(rng, width, height, 5)

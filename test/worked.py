@@ -1,0 +1,50 @@
+#!/usr/bin/env python3
+"""Worked examples of the options that make a mask fit to drive by."""
+from driver import Bridge, frame_line, run_tests, save
+
+# In a picture, rows are separated by spaces. A dot is floor, P is a person, and 0 is no reading.
+DEPTHS = {".": 3000, "P": 1250, "0": 0}
+
+
+def frame(picture):
+    rows = picture.split()
+    return frame_line(len(rows[0]), len(rows), [DEPTHS[cell] for cell in "".join(rows)])
+
+
+def start(floor, options):
+    save("floor", frame(floor) * 3)
+    return Bridge("floor", *options.split())
+
+
+def check(floor, options, steps):
+    with start(floor, options) as bridge:
+        for picture, mask in steps:
+            bridge.expect(frame(picture), f"ok {frame(floor).split()[0]} {mask}")
+
+
+def test_a_dropout_is_a_small_patch_with_no_person_in_it():
+    check("..... ..... .....", "--dropout 2", [
+        ("..... ..0.. .....", "0000"),
+        ("0.... .0... ..0..", "8208"),
+        ("P...0 .0..0 .....", "8200"),
+        ("....0 0.... 0....", "0000"),
+    ])
+
+
+def test_a_patch_with_a_cell_that_has_no_background_is_no_dropout():
+    check("0...", "--dropout 9", [("0..0", "80"), (".0..", "c0"), ("..00", "80"), ("...P", "90")])
+
+
+def test_the_whole_grid_is_no_dropout():
+    check(".", "--dropout 1", [("0", "80")])
+    check("... ... ...", "--dropout 9", [("000 000 000", "ff80"), ("000 000 00.", "0000")])
+
+
+def test_a_dropout_may_have_65535_cells_and_no_more():
+    check("." * 65535 + " " + "." * 65535, "--dropout 65535", [
+        ("0" * 65535 + " " + "." * 65535, "00" * 16384),
+        ("0" * 65535 + " 0" + "." * 65534, "ff" * 8192 + "00" * 8192),
+    ])
+
+
+run_tests(globals())
