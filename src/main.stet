@@ -1,4 +1,4 @@
-// floorbridge [--tolerance MM] [--deadline TIME] [--dropout CELLS] BACKGROUND
+// floorbridge [--tolerance MM] [--deadline TIME] [--dropout CELLS] [--hold FRAMES] BACKGROUND
 //
 // Reads depth frames from standard input, and publishes a mask for each on standard output.
 import cli
@@ -9,6 +9,7 @@ import system
 import tasks
 import ./background { Background, Model }
 import ./bridge { Bridge }
+import ./clearance { Clearance }
 import ./frame { Frame }
 import ./lines { lines_of, read_line, wait_for_line }
 import ./mask { is_mask_for, is_set }
@@ -18,7 +19,7 @@ import ./report { read_published }
 // are about the whole run.
 claim never uses Stdout except [publish_frames, cli.read, cli.report]
 claim never uses Stdin except [publish_frames, io.stdin]
-claim before publish_frames(_, _) { publish_frames never called }
+claim before publish_frames(_, _, _) { publish_frames never called }
 
 // Reads a depth frame from each line of input, and prints which cells of the floor are occupied.
 data Options {
@@ -26,6 +27,7 @@ data Options {
   tolerance: u16 = 50,         // how many millimeters a depth may differ from the background
   deadline: Deadline = 100ms,  // how long to wait for the library, before every cell is occupied
   dropout: u16 = 0,            // the largest patch of missing readings that counts as free
+  hold: u16 = 0,               // how many more ok frames an occupied cell stays occupied for
 }
 
 type Deadline = Duration where it > 0s, "has to be more than 0"
@@ -34,7 +36,8 @@ Options is cli.Cli {
   background as "BACKGROUND",
   tolerance as "--tolerance MM",
   deadline as "--deadline TIME",
-  dropout as "--dropout CELLS"
+  dropout as "--dropout CELLS",
+  hold as "--hold FRAMES"
 }
 
 type Failure = read_failed(io.Error) | write_failed(io.Error)
@@ -46,10 +49,20 @@ fn load_model(options: Options) -> Model {
 }
 
 // Each mask is written at once, so that none waits in a buffer for the next frame.
-fn publish_frame(bridge: Bridge, frame_number: Int, line: [u8], wait_for_next_frame: fn()) {
+fn publish_frame(
+  bridge: Bridge,
+  edit clearance: Clearance,
+  frame_number: Int,
+  line: [u8],
+  wait_for_next_frame: fn(),
+) {
+  proved require clearance.grid == bridge.grid
   claim before io.write_stdout(text) {
     any Bridge.assess(_, assessed, _) returned report {
-      assessed == line and text == report.line(frame_number).bytes
+      assessed == line
+        and any Clearance.apply(_, given) returned published {
+          given == report and text == published.line(frame_number).bytes
+        }
     }
   }
 
@@ -72,17 +85,18 @@ fn publish_frame(bridge: Bridge, frame_number: Int, line: [u8], wait_for_next_fr
 
   claim never uses Stdout except [io.write_stdout]
 
-  report = bridge.assess(line, wait_for_next_frame)
+  report = clearance.apply(bridge.assess(line, wait_for_next_frame))
   io.write_stdout(report.line(frame_number)) catch e { fail Failure.write_failed(e) }
 }
 
-fn publish_frames(bridge: Bridge, edit input: io.Reader) {
+fn publish_frames(bridge: Bridge, edit clearance: Clearance, edit input: io.Reader) {
+  proved require clearance.grid == bridge.grid
   proved require input.position() == 0 and input.end == system.no_limit
   claim never uses Stdout except [publish_frame]
   claim never uses Stdin except [read_line, wait_for_line]
 
   // Whatever the input holds, the nth mask is numbered n, and is for its nth line.
-  claim before publish_frame(_, number, line, _) {
+  claim before publish_frame(_, _, number, line, _) {
     number == publish_frame.calls.size + 1 and every contents: List<u8> {
       if io.holds(old input.name, contents) { lines_of(contents).get(number - 1) == line }
     }
@@ -107,16 +121,16 @@ fn publish_frames(bridge: Bridge, edit input: io.Reader) {
     }
 
     frame_number += 1
-    publish_frame(bridge, frame_number, line, () => wait_for_line(edit input))
+    publish_frame(bridge, edit clearance, frame_number, line, () => wait_for_line(edit input))
   }
 }
 
 // Returns the exit code.
-fn run(bridge: Bridge) -> u8 {
+fn run(bridge: Bridge, options: Options) -> u8 {
   claim (result == 0) == (publish_frames returned _)
 
-  var input = io.stdin()
-  publish_frames(bridge, edit input) catch failure {
+  var input = io.stdin(), clearance = Clearance(bridge.grid, options.hold)
+  publish_frames(bridge, edit clearance, edit input) catch failure {
     return match failure {
       :read_failed(e) => io.report(2, "floorbridge: {e}")
       :write_failed(e) => io.report(3, "floorbridge: a mask wasn't published: {e}")
@@ -135,5 +149,5 @@ fn main() -> u8 {
   // Dropping the bridge, or returning, would wait for the library to free its model, and exit with
   // 101 if it's hung. The library has nothing to save, so the program quits with the model open.
   bridge = Bridge(model, options.deadline, options.dropout)
-  tasks.quit(tasks.cancel_when(() => run(bridge), () => bridge.watch()))
+  tasks.quit(tasks.cancel_when(() => run(bridge, options), () => bridge.watch()))
 }

@@ -46,3 +46,20 @@ pub fn Mask.of(grid: Grid, bytes: [u8]) -> Mask? {
   if (bytes[bytes.size - 1] & unused_bits(grid)) != 0 { return none }
   Mask { grid, bytes }
 }
+
+pub fn Mask.is_occupied(self, cell: Int) -> Bool {
+  proved require 0 <= cell < @grid.cell_count()
+  claim result == is_set(@bytes, cell)
+
+  (@bytes[cell / 8] & (u8(0x80) >> (cell % 8))) != 0
+}
+
+pub fn Mask.occupy(edit self, cell: Int) {
+  proved require 0 <= cell < @grid.cell_count()
+  claim @grid == old @grid
+  claim every bit: Int {
+    is_set(@bytes, bit) == (bit == cell or is_set(old @bytes, bit))
+  }
+
+  @bytes[cell / 8] |= u8(0x80) >> (cell % 8)
+}

@@ -31,7 +31,9 @@ class Plain:
         unlearned = rng.choice([0, 0, 0.05])
         self.floor = {cell: NOTHING if rng.random() < unlearned else FLOOR for cell in self.cells}
         self.dropout = rng.choice([0, 1, 2, 3, 5, 8, width * height - 1, width * height, 65535])
-        self.options = ["--dropout", str(self.dropout)]
+        self.hold = rng.choice([0, 0, 1, 2, 3, 7, 65535])
+        self.options = f"--dropout {self.dropout} --hold {self.hold}".split()
+        self.answers = []
 
     def line(self, frame):
         return frame_line(self.width, self.height, frame.values())
@@ -54,9 +56,13 @@ class Plain:
         occupied = {cell for cell in self.cells if (frame[cell], self.floor[cell]) != (FLOOR, FLOOR)}
         return {cell for patch in patches(occupied) if not is_dropout(patch) for cell in patch}
 
+    def next_ok(self, frame):
+        self.answers.append(self.answer(frame))
+        return self.published("ok", set().union(*self.answers[-1 - self.hold:]))
+
     def expect_ok(self, bridge):
         frame = self.draw_frame()
-        bridge.expect(self.line(frame), self.published("ok", self.answer(frame)))
+        bridge.expect(self.line(frame), self.next_ok(frame))
 
 
 def check_floor(rng, width, height, frame_count):

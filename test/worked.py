@@ -47,4 +47,24 @@ def test_a_dropout_may_have_65535_cells_and_no_more():
     ])
 
 
+def test_each_answer_starts_a_cells_hold_again():
+    check("....", "--hold 2", [
+        ("P...", "80"), (".P..", "c0"), ("....", "c0"), (".P..", "40"),
+        ("....", "40"), ("....", "40"), ("....", "00"),
+    ])
+
+
+def test_a_rejected_frame_starts_no_hold_and_uses_none_up():
+    with start("...", "--hold 1") as bridge:
+        bridge.expect(frame("P.."), "ok 3x1 80")
+        bridge.expect(frame(".."), "wrong-size 3x1 e0")
+        bridge.expect("3x1 3000 3000 x\n", "unreadable 3x1 e0")
+        bridge.expect(frame("..."), "ok 3x1 80")
+        bridge.expect(frame("..."), "ok 3x1 00")
+
+
+def test_a_dropout_beside_a_held_cell_is_still_a_dropout():
+    check("...", "--dropout 1 --hold 1", [("P..", "80"), (".0.", "80"), ("...", "00")])
+
+
 run_tests(globals())
