@@ -1,7 +1,8 @@
-// Keeps the robots clear of people, by adding holds to the library's answers.
+// Keeps the robots clear of people, by adding holds and margins to the library's answers.
 must only panic explicitly
 
 import ./grid { Grid }
+import ./margin { add_margin }
 import ./mask { Mask }
 import ./report { Report }
 
@@ -9,12 +10,13 @@ import ./report { Report }
 pub type Clearance {
   pub readonly grid: Grid,
   pub readonly hold: u16,
+  pub readonly margin: u16,
   frames_left: List<u16>,  // how many more ok frames each cell is held for
 }
   claim @frames_left.size == @grid.cell_count()
 
-pub fn Clearance.new(grid: Grid, hold: u16) -> Clearance {
-  Clearance { grid, hold, frames_left: List.filled(grid.cell_count(), u16(0)) }
+pub fn Clearance.new(grid: Grid, hold: u16, margin: u16) -> Clearance {
+  Clearance { grid, hold, margin, frames_left: List.filled(grid.cell_count(), u16(0)) }
 }
 
 fn Clearance.add_holds(edit self, edit mask: Mask) {
@@ -38,5 +40,6 @@ pub fn Clearance.apply(edit self, take report: Report) -> Report {
   if report.fault is not none { return report }
   var mask = report.mask
   @add_holds(edit mask)
+  add_margin(edit mask, @margin)
   Report.answered(mask)
 }

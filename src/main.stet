@@ -1,4 +1,5 @@
-// floorbridge [--tolerance MM] [--deadline TIME] [--dropout CELLS] [--hold FRAMES] BACKGROUND
+// floorbridge [--tolerance MM] [--deadline TIME] [--dropout CELLS] [--hold FRAMES]
+//   [--margin CELLS] BACKGROUND
 //
 // Reads depth frames from standard input, and publishes a mask for each on standard output.
 import cli
@@ -28,6 +29,7 @@ data Options {
   deadline: Deadline = 100ms,  // how long to wait for the library, before every cell is occupied
   dropout: u16 = 0,            // the largest patch of missing readings that counts as free
   hold: u16 = 0,               // how many more ok frames an occupied cell stays occupied for
+  margin: u16 = 0,             // how many cells around an occupied or held one are occupied too
 }
 
 type Deadline = Duration where it > 0s, "has to be more than 0"
@@ -37,7 +39,8 @@ Options is cli.Cli {
   tolerance as "--tolerance MM",
   deadline as "--deadline TIME",
   dropout as "--dropout CELLS",
-  hold as "--hold FRAMES"
+  hold as "--hold FRAMES",
+  margin as "--margin CELLS"
 }
 
 type Failure = read_failed(io.Error) | write_failed(io.Error)
@@ -129,7 +132,7 @@ fn publish_frames(bridge: Bridge, edit clearance: Clearance, edit input: io.Read
 fn run(bridge: Bridge, options: Options) -> u8 {
   claim (result == 0) == (publish_frames returned _)
 
-  var input = io.stdin(), clearance = Clearance(bridge.grid, options.hold)
+  var input = io.stdin(), clearance = Clearance(bridge.grid, options.hold, options.margin)
   publish_frames(bridge, edit clearance, edit input) catch failure {
     return match failure {
       :read_failed(e) => io.report(2, "floorbridge: {e}")

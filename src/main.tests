@@ -84,7 +84,7 @@ test "the tolerance can be set" with scenarios {
 }
 
 test "a count is a whole number from 0 to 65535" with scenarios {
-  option = each("--tolerance", "--dropout", "--hold")
+  option = each("--tolerance", "--dropout", "--hold", "--margin")
   with_tool(() => {
     for good in ["0", "65535"] { expect run_command("{aisle} {option} {good}").exit_code == 0 }
     for wrong in ["65536", "-1", "1.5", "1e3", "0x10", "1_0", "many", ""] {

@@ -9,8 +9,8 @@ from driver import Bridge, frame_line, save
 FLOOR, PERSON, NOTHING = 3000, 1250, 0
 
 
-def around(cell, distance):
-    return itertools.product(*(range(at - distance, at + distance + 1) for at in cell))
+def around(cell):
+    return itertools.product(*(range(at - 1, at + 2) for at in cell))
 
 
 def patches(occupied):
@@ -18,7 +18,7 @@ def patches(occupied):
     while left:
         patch = [left.pop()]
         for cell in patch:
-            neighbors = left.intersection(around(cell, 1))
+            neighbors = left.intersection(around(cell))
             left -= neighbors
             patch += neighbors
         yield patch
@@ -32,7 +32,8 @@ class Plain:
         self.floor = {cell: NOTHING if rng.random() < unlearned else FLOOR for cell in self.cells}
         self.dropout = rng.choice([0, 1, 2, 3, 5, 8, width * height - 1, width * height, 65535])
         self.hold = rng.choice([0, 0, 1, 2, 3, 7, 65535])
-        self.options = f"--dropout {self.dropout} --hold {self.hold}".split()
+        self.margin = rng.choice([0, 0, 0, 1, 1, 2, 3, 8, width - 1, height - 1, 65535])
+        self.options = f"--dropout {self.dropout} --hold {self.hold} --margin {self.margin}".split()
         self.answers = []
 
     def line(self, frame):
@@ -58,7 +59,10 @@ class Plain:
 
     def next_ok(self, frame):
         self.answers.append(self.answer(frame))
-        return self.published("ok", set().union(*self.answers[-1 - self.hold:]))
+        held = set().union(*self.answers[-1 - self.hold:])
+        return self.published("ok", {
+            (row, column) for row, column in self.cells
+            if any(abs(row - y) <= self.margin and abs(column - x) <= self.margin for y, x in held)})
 
     def expect_ok(self, bridge):
         frame = self.draw_frame()
@@ -74,7 +78,7 @@ def check_floor(rng, width, height, frame_count):
 
 
 rng = random.Random(1)
-for _ in range(300):
+for _ in range(500):
     check_floor(rng, rng.randint(1, 12), rng.randint(1, 12), 20)
 
 for width, height in [(2000, 1), (1, 2000), (61, 47)] * 3:

@@ -67,4 +67,29 @@ def test_a_dropout_beside_a_held_cell_is_still_a_dropout():
     check("...", "--dropout 1 --hold 1", [("P..", "80"), (".0.", "80"), ("...", "00")])
 
 
+def test_a_margin_is_a_square_thats_cut_off_at_the_edges():
+    check("..... ..... .....", "--margin 1", [
+        ("....P ..... .....", "18c0"),
+        ("..... ..... .....", "0000"),
+        ("..... ..... P....", "0630"),
+        ("..... ..0.. .....", "739c"),
+    ])
+
+
+def test_the_largest_dropout_and_margin():
+    check("... ... ...", "--dropout 65535 --margin 65535", [
+        ("000 0.0 000", "0000"),
+        ("000 000 000", "ff80"),
+        ("... ... ..P", "ff80"),
+        ("... ... ...", "0000"),
+    ])
+
+
+def test_dropouts_come_first_then_holds_then_margins():
+    check(".......", "--dropout 1 --hold 1 --margin 1", [
+        (".P...0.", "e0"), (".0.....", "e0"), (".0.....", "00"),
+        ("....00.", "1e"), ("...0...", "1e"), (".......", "00"),
+    ])
+
+
 run_tests(globals())
