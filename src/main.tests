@@ -309,3 +309,55 @@ test "one crash in a rebuild costs no frame, even with the next one waiting" wit
     })
   }
 }
+
+// It takes as many milliseconds as the frame's first depth, and the last depth picks its answer.
+shared type ScriptedLibrary {}
+
+ScriptedLibrary is Background {
+  forward learn, load, grid
+
+  fn has_refused_rebuild(self) -> Background.has_refused_rebuild { :ok(false) }
+
+  fn wait_until_idle(self, _model: Model) -> Background.wait_until_idle { :ok }
+
+  fn compare(self, _model: Model, frame: Frame, _dropout: u16) -> Background.compare {
+    Sim.delay(Int(frame.depths[0]))
+    match frame.depths[11] {
+      1 => :ok([0, 0])
+      2 => :ok([0x80, 0])
+      3 => :ok([0x80, 1])
+      else => panic("the library crashed")
+    }
+  }
+}
+
+table Step     | ms: Int | script: Int | status: Str {
+  nobody       | 1       | 1           | "ok"
+  someone      | 1       | 2           | "ok"
+  overdue      | 500     | 2           | "late"
+  overdue_free | 500     | 1           | "late"
+  malformed    | 1       | 3           | "bad-answer"
+  crash        | 1       | 4           | "down"
+}
+
+test "an answer that's overdue, malformed or lost counts for nothing" (steps: [Step; 12])
+    with scenarios {
+  with Background = ScriptedLibrary {} {
+    with_tool(() => {
+      sim.allow_panics(12)
+      sim.set_max_delay(0s)
+      process = start_command("testdata/aisle.txt --hold 2 --margin 1")
+      var expected = "", ok_steps = List<Step>()
+      for index, step in steps {
+        if step.status == "ok" { ok_steps.push(step) }
+        is_held = ok_steps.last_items(3).has(:someone)
+        mask = if step.status != "ok" { "fff0" } else if is_held { "cc00" } else { "0000" }
+        expected.add("{index + 1} {step.status} 4x3 {mask}\n")
+
+        process.type_text("4x3 {step.ms} 1 1 1 1 1 1 1 1 1 1 {step.script}\n")
+        scenarios.wait(1s)
+        expect process.stdout() == expected
+      }
+    })
+  }
+}

@@ -1,10 +1,12 @@
 #!/usr/bin/env python3
 """Compares the built program with a plain version of README.md's rules for its options, on
-generated floors. Here a cell is a pair of its row and its column."""
+generated floors, and through crashes and stalls. Here a cell is a pair of its row and its column."""
 import itertools
+import os
 import random
+import signal
 
-from driver import Bridge, frame_line, save
+from driver import Bridge, frame_line, overwrite, save, stall_rebuilds
 
 FLOOR, PERSON, NOTHING = 3000, 1250, 0
 
@@ -77,7 +79,63 @@ def check_floor(rng, width, height, frame_count):
             plain.expect_ok(bridge)
 
 
+class Troubles:
+    """Each of these sends frames that mustn't be ok. The plain version never hears of them."""
+
+    def __init__(self, plain, bridge):
+        self.plain, self.bridge = plain, bridge
+        self.late = plain.published("late", plain.cells)
+
+    def expect_faults(self, status):
+        for _ in range(self.plain.rng.randint(1, 10)):
+            line = self.plain.line(self.plain.draw_frame())
+            self.bridge.expect_eventually(line, self.plain.published(status, self.plain.cells), self.late)
+
+    def reject(self):
+        self.bridge.expect("99x99 1250\n", self.plain.published("wrong-size", self.plain.cells))
+        self.bridge.expect("static\n", self.plain.published("unreadable", self.plain.cells))
+
+    def crash(self):
+        self.bridge.crash_library()
+
+    def fail_rebuilds(self):
+        overwrite("floor", "")
+        self.bridge.crash_library()
+        self.expect_faults("down")
+        save("floor", self.plain.line(self.plain.floor))
+
+    def stall_a_rebuild(self):
+        stall_rebuilds("floor")
+        self.bridge.crash_library()
+        self.expect_faults("late")
+        with open("floor", "w") as pipe:
+            pipe.write(self.plain.line(self.plain.floor))
+        save("floor", self.plain.line(self.plain.floor))
+
+    def hang(self):
+        library = self.bridge.hang_library()
+        self.expect_faults("late")
+        os.kill(library, self.plain.rng.choice([signal.SIGCONT, signal.SIGKILL]))
+
+
+def check_troubles(rng):
+    plain = Plain(rng, rng.randint(4, 12), rng.randint(4, 12))
+    save("floor", plain.line(plain.floor))
+    with open("log", "w") as log, Bridge("floor", *plain.options, deadline="200ms", stderr=log) as bridge:
+        troubles = Troubles(plain, bridge)
+        kinds = [troubles.reject, troubles.crash, troubles.fail_rebuilds, troubles.stall_a_rebuild,
+                 troubles.hang]
+        for trouble in [lambda: None] + rng.sample(kinds, len(kinds)):
+            trouble()
+            for _ in range(rng.randint(1, 4)):
+                frame = plain.draw_frame()
+                bridge.expect_eventually(plain.line(frame), plain.next_ok(frame), troubles.late)
+
+
 rng = random.Random(1)
+for _ in range(30):
+    check_troubles(rng)
+
 for _ in range(500):
     check_floor(rng, rng.randint(1, 12), rng.randint(1, 12), 20)
 
