@@ -240,94 +240,82 @@ size_t floorbg_mask_size(const floorbg_model *model) {
   return ((size_t)model->width * model->height + 7) / 8;
 }
 
-static int has_bit(const unsigned char *bits, size_t cell) {
-  return bits[cell / 8] & (0x80 >> cell % 8);
-}
+static unsigned char bit_of(size_t cell) { return (unsigned char)(0x80 >> cell % 8); }
 
-static void set_bit(unsigned char *bits, size_t cell) {
-  bits[cell / 8] |= (unsigned char)(0x80 >> cell % 8);
-}
+/* The search for dropouts uses a map with one of these for each cell. A GAP has a background but no
+ * reading, and hasn't been judged yet. The map has a border that's FREE, so that a search needn't
+ * test for the grid's edges. */
+enum { FREE = 0, GAP = 1, OCCUPIED = 2 };
 
-static void clear_bit(unsigned char *bits, size_t cell) {
-  bits[cell / 8] &= (unsigned char)~(0x80 >> cell % 8);
-}
+/* Makes this gap's patch FREE if it's a dropout. Otherwise it stops as soon as that's plain, and
+ * makes the gaps that it found OCCUPIED, which will stop any search from the rest of the patch. So
+ * no gap is searched twice, however large the limit is. `patch` has room for limit + 9 places. */
+static void judge_patch(unsigned char *map, size_t stride, size_t start, size_t limit,
+                        size_t *patch) {
+  size_t size = 1, at, row, column;
+  int seen = FREE;
 
-/* A search for the dropouts in one frame's mask. */
-typedef struct {
-  const floorbg_model *model;
-  const unsigned short *depths;
-  unsigned char *mask;
-  unsigned char *kept; /* A bit for each cell whose patch has turned out not to be a dropout. */
-  size_t *patch;       /* The cells that have been found so far in the current patch. */
-  size_t size, limit;
-} dropout_search;
+  patch[0] = start;
+  map[start] = FREE;
+  for (at = 0; at < size && size <= limit && !(seen & OCCUPIED); at++) {
+    size_t corner = patch[at] - stride - 1;
 
-/* Moves an occupied cell from the mask to the patch, or returns 0 if that can't be a dropout. */
-static int add_to_patch(dropout_search *search, size_t cell) {
-  if (search->depths[cell] != NO_READING || search->model->background[cell] == NO_READING) return 0;
-  if (search->size == search->limit || has_bit(search->kept, cell)) return 0;
+    /* In a noisy frame, a branch here would take most of the time. */
+    for (row = 0; row < 3; row++) {
+      for (column = 0; column < 3; column++) {
+        size_t place = corner + row * stride + column;
+        int kind = map[place];
 
-  clear_bit(search->mask, cell);
-  search->patch[search->size++] = cell;
-  return 1;
-}
-
-/* Does the same for each occupied cell around this one. */
-static int add_neighbors(dropout_search *search, size_t cell) {
-  size_t width = search->model->width, height = search->model->height;
-  size_t row = cell / width, column = cell % width, y, x;
-
-  for (y = row > 0 ? row - 1 : 0; y <= row + 1 && y < height; y++) {
-    for (x = column > 0 ? column - 1 : 0; x <= column + 1 && x < width; x++) {
-      if (has_bit(search->mask, y * width + x) && !add_to_patch(search, y * width + x)) return 0;
+        seen |= kind;
+        patch[size] = place;
+        size += kind == GAP;
+        map[place] = (unsigned char)(kind & ~GAP);
+      }
     }
   }
-  return 1;
-}
 
-/* Frees this occupied cell's patch if it's a dropout. Otherwise the cells that were found go back,
- * and are marked as kept, so that no cell is searched twice however large the limit is. */
-static void judge_patch(dropout_search *search, size_t cell) {
-  size_t at;
-  int is_dropout;
-
-  search->size = 0;
-  is_dropout = add_to_patch(search, cell);
-  for (at = 0; is_dropout && at < search->size; at++) {
-    is_dropout = add_neighbors(search, search->patch[at]);
-  }
-  if (is_dropout) return;
-
-  for (at = 0; at < search->size; at++) {
-    set_bit(search->mask, search->patch[at]);
-    set_bit(search->kept, search->patch[at]);
-  }
+  if (size <= limit && !(seen & OCCUPIED)) return;
+  for (at = 0; at < size; at++) map[patch[at]] = OCCUPIED;
 }
 
 static floorbg_status free_dropouts(const floorbg_model *model, const unsigned short *depths,
                                     unsigned short dropout, unsigned char *mask) {
-  size_t cells = (size_t)model->width * model->height, cell;
-  floorbg_status status = FLOORBG_NO_MEMORY;
-  dropout_search search;
+  size_t width = model->width, height = model->height, cells = width * height;
+  size_t limit = dropout < cells ? dropout : cells - 1; /* The whole grid is never a dropout. */
+  size_t stride = width + 2, row, column, cell, *patch;
+  unsigned char *map;
 
-  search.limit = dropout < cells ? dropout : cells - 1; /* The whole grid is never a dropout. */
-  if (search.limit == 0) return FLOORBG_OK;
-
-  search.model = model;
-  search.depths = depths;
-  search.mask = mask;
-  search.kept = malloc(floorbg_mask_size(model));
-  search.patch = malloc(search.limit * sizeof *search.patch);
-  if (search.kept && search.patch) {
-    memset(search.kept, 0, floorbg_mask_size(model));
-    for (cell = 0; cell < cells; cell++) {
-      if (has_bit(mask, cell)) judge_patch(&search, cell);
-    }
-    status = FLOORBG_OK;
+  if (limit == 0) return FLOORBG_OK;
+  map = malloc(stride * (height + 2));
+  patch = malloc((limit + 9) * sizeof *patch);
+  if (!map || !patch) {
+    free(map);
+    free(patch);
+    return FLOORBG_NO_MEMORY;
   }
-  free(search.kept);
-  free(search.patch);
-  return status;
+
+  memset(map, FREE, stride * (height + 2));
+  for (row = 1, cell = 0; row <= height; row++) {
+    for (column = 1; column <= width; column++, cell++) {
+      int is_gap = (depths[cell] == NO_READING) & (model->background[cell] != NO_READING);
+      int is_set = (mask[cell / 8] & bit_of(cell)) != 0;
+
+      map[row * stride + column] = (unsigned char)(is_set * (is_gap ? GAP : OCCUPIED));
+    }
+  }
+
+  for (row = 1, cell = 0; row <= height; row++) {
+    for (column = 1; column <= width; column++, cell++) {
+      size_t place = row * stride + column;
+
+      if (map[place] == GAP) judge_patch(map, stride, place, limit, patch);
+      mask[cell / 8] &= (unsigned char)~((map[place] == FREE) * bit_of(cell));
+    }
+  }
+
+  free(map);
+  free(patch);
+  return FLOORBG_OK;
 }
 
 floorbg_status floorbg_compare(const floorbg_model *model, unsigned short width,
@@ -340,7 +328,7 @@ floorbg_status floorbg_compare(const floorbg_model *model, unsigned short width,
   memset(mask, 0, floorbg_mask_size(model));
   for (cell = 0; cell < cells; cell++) {
     if (!is_same_depth(depths[cell], model->background[cell], model->tolerance)) {
-      set_bit(mask, cell);
+      mask[cell / 8] |= bit_of(cell);
     }
   }
   return free_dropouts(model, depths, dropout, mask);

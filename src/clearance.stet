@@ -2,7 +2,7 @@
 must only panic explicitly
 
 import ./grid { Grid }
-import ./margin { add_margin }
+import ./margin { with_margin }
 import ./mask { Mask }
 import ./report { Report }
 
@@ -19,17 +19,14 @@ pub fn Clearance.new(grid: Grid, hold: u16, margin: u16) -> Clearance {
   Clearance { grid, hold, margin, frames_left: List.filled(grid.cell_count(), u16(0)) }
 }
 
-fn Clearance.add_holds(edit self, edit mask: Mask) {
-  proved require mask.grid == @grid
+fn Clearance.add_holds(edit self, edit cells: [Bool]) {
+  proved require cells.size == @grid.cell_count()
 
-  if @hold == 0 { return }
-  for cell in 0..@grid.cell_count() {
-    if mask.is_occupied(cell) {
-      @frames_left[cell] = @hold
-    } else if @frames_left[cell] > 0 {
-      @frames_left[cell] -= 1
-      mask.occupy(cell)
-    }
+  for cell in 0..cells.size {
+    is_called = cells[cell]
+    left = @frames_left[cell]
+    cells[cell] = is_called or left > 0
+    @frames_left[cell] = if is_called { @hold } else { max(left, 1) - 1 }
   }
 }
 
@@ -37,9 +34,8 @@ fn Clearance.add_holds(edit self, edit mask: Mask) {
 pub fn Clearance.apply(edit self, take report: Report) -> Report {
   proved require report.mask.grid == @grid
 
-  if report.fault is not none { return report }
-  var mask = report.mask
-  @add_holds(edit mask)
-  add_margin(edit mask, @margin)
-  Report.answered(mask)
+  if report.fault is not none or (@hold == 0 and @margin == 0) { return report }
+  var cells = report.mask.cells()
+  @add_holds(edit cells)
+  Report.answered(Mask.of_cells(@grid, with_margin(@grid, cells, @margin)))
 }

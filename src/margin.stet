@@ -1,34 +1,30 @@
 // Widens what's occupied. It takes as long for a large margin as for a small one.
 must only panic explicitly
 
-import ./mask { Mask }
+import ./grid { Grid }
 
-// Adds the margin along one row or column, and writes each cell just once.
+// Adds the margin along one row or column, first after each occupied cell and then before it.
 fn spread(line: [Bool], margin: u16) -> List<Bool> {
-  var covered = List<Bool>()
+  var covered = List.filled(line.size, false), end = 0, start = line.size
   for at, is_occupied in line {
-    if is_occupied {
-      covered.grow_to(max(at - margin, 0), false)
-      covered.grow_to(min(at + margin + 1, line.size), true)
-    }
+    if is_occupied { end = at + margin + 1 }
+    covered[at] = at < end
   }
 
-  covered.grow_to(line.size, false)
+  for at, is_occupied in reverse line {
+    if is_occupied { start = at - margin }
+    covered[at] = covered[at] or start <= at
+  }
+
   covered
 }
 
 // A margin is a square, so it can be spread along the rows, and then along the columns.
-pub fn add_margin(edit mask: Mask, margin: u16) {
-  if margin == 0 { return }
+pub fn with_margin(grid: Grid, cells: [Bool], margin: u16) -> List<Bool> {
+  proved require cells.size == grid.cell_count()
 
-  width = mask.grid.width
-  height = mask.grid.height
-  rows = List.filled_by(height, row => {
-    spread(List.filled_by(width, column => mask.is_occupied(row * width + column)), margin)
-  })
-
+  width = grid.width
+  rows = List.filled_by(grid.height, row => spread(cells[row * width..(row + 1) * width], margin))
   columns = List.filled_by(width, column => spread(rows.map(row => row[column]), margin))
-  for cell in 0..mask.grid.cell_count() {
-    if columns[cell % width][cell / width] { mask.occupy(cell) }
-  }
+  List.filled_by(cells.size, cell => columns[cell % width][cell / width])
 }

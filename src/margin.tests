@@ -1,9 +1,8 @@
-import ./grid { Grid }
+import ./mask { Mask }
 
 fn widened(width: u16, height: u16, bytes: [u8], margin: u16) -> List<u8> {
-  var mask = Mask.of(Grid { width, height }, bytes) else panic("that's a mask")
-  add_margin(edit mask, margin)
-  mask.bytes
+  mask = Mask.of(Grid { width, height }, bytes) else panic("that's a mask")
+  Mask.of_cells(mask.grid, with_margin(mask.grid, mask.cells(), margin)).bytes
 }
 
 expect widened(8, 5, [0, 0, 0x10, 0, 0], 0) == [0, 0, 0x10, 0, 0]

@@ -47,19 +47,24 @@ pub fn Mask.of(grid: Grid, bytes: [u8]) -> Mask? {
   Mask { grid, bytes }
 }
 
-pub fn Mask.is_occupied(self, cell: Int) -> Bool {
-  proved require 0 <= cell < @grid.cell_count()
-  claim result == is_set(@bytes, cell)
+// Returns whether each cell is occupied, in row order.
+pub fn Mask.cells(self) -> List<Bool> {
+  claim result.size == @grid.cell_count()
+  claim every cell, is_occupied in result { is_occupied == is_set(@bytes, cell) }
 
-  (@bytes[cell / 8] & (u8(0x80) >> (cell % 8))) != 0
+  List.filled_by(@grid.cell_count(), cell => (@bytes[cell / 8] & (u8(0x80) >> (cell % 8))) != 0)
 }
 
-pub fn Mask.occupy(edit self, cell: Int) {
-  proved require 0 <= cell < @grid.cell_count()
-  claim @grid == old @grid
-  claim every bit: Int {
-    is_set(@bytes, bit) == (bit == cell or is_set(old @bytes, bit))
+pub fn Mask.of_cells(grid: Grid, cells: [Bool]) -> Mask {
+  proved require cells.size == grid.cell_count()
+  claim result.grid == grid
+  claim every cell, is_occupied in cells { is_occupied == is_set(result.bytes, cell) }
+
+  var bytes = List.filled(grid.mask_size(), u8(0))
+  for cell, is_occupied in cells {
+    top_bit: u8 = if is_occupied { 0x80 } else { 0 }
+    bytes[cell / 8] |= top_bit >> (cell % 8)
   }
 
-  @bytes[cell / 8] |= u8(0x80) >> (cell % 8)
+  Mask { grid, bytes }
 }
