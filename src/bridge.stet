@@ -138,9 +138,12 @@ pub fn Bridge.assess(self, line: [u8], wait_for_next_frame: fn()) -> Report {
   // The library is asked once at most, so a frame can't wait for several deadlines.
   claim Background.compare.calls.size <= 1
 
-  // A good frame is offered unless the library is out, and a good answer that's in time is used.
+  // A good frame is offered unless the library is out, or its rebuild for this frame has failed.
+  // A good answer that's in time is used.
   claim if Frame.parse(line, @grid) returns _ {
-    Bridge.compare_isolated called or Health.fault returned some(_)
+    Bridge.compare_isolated called
+      or Health.fault returned some(_)
+      or Bridge.try_library returned :failed
   }
 
   claim every Bridge.compare_isolated(_, _, _) returned answer {

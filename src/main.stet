@@ -60,6 +60,8 @@ fn publish_frame(
   wait_for_next_frame: fn(),
 ) {
   proved require clearance.grid == bridge.grid
+  claim clearance.grid == old clearance.grid
+  claim clearance.hold == old clearance.hold and clearance.margin == old clearance.margin
   claim before io.write_stdout(text) {
     any Bridge.assess(_, assessed, _) returned report {
       assessed == line
@@ -80,6 +82,24 @@ fn publish_frame(
             Frame.parse(line, bridge.grid) returned asked and not is_set(answer, cell)
           }
       }
+  }
+
+  // An ok mask is the library's answer with its holds and margins, and nothing more.
+  claim before io.write_stdout(text) {
+    read_published(text) is some(published)
+      and if published.status == "ok".bytes {
+        any Background.compare(_, _, _) returned :ok(answer) {
+          every cell in 0..bridge.grid.cell_count() {
+            is_set(published.mask, cell) == (old clearance).covers(answer, cell)
+          }
+        }
+      }
+  }
+
+  // Holds come from the answer for each ok frame, and from nothing else.
+  claim any Bridge.assess(_, _, _) returned report {
+    clearance.answers
+      == old clearance.answers + if report.fault is none { [report.mask.bytes] } else { [] }
   }
 
   claim if succeeds {

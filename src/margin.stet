@@ -3,15 +3,50 @@ must only panic explicitly
 
 import ./grid { Grid }
 
+// The two cells are within `margin` rows and `margin` columns of each other.
+pub spec fn is_near(grid: Grid, cell: Int, other: Int, margin: Int) -> Bool {
+  (cell / grid.width - other / grid.width).abs() <= margin
+    and (cell % grid.width - other % grid.width).abs() <= margin
+}
+
 // Adds the margin along one row or column, first after each occupied cell and then before it.
 fn spread(line: [Bool], margin: u16) -> List<Bool> {
+  claim result.size == line.size
+  claim every at in 0..line.size {
+    result[at] == any near in 0..line.size { line[near] and (at - near).abs() <= margin }
+  }
+
   var covered = List.filled(line.size, false), end = 0, start = line.size
   for at, is_occupied in line {
+    invariant covered.size == line.size
+    invariant every near in 0..at {
+      if line[near] { near + margin < end }
+    }
+
+    invariant end == 0 or (0 <= end - margin - 1 < at and line[end - margin - 1])
+    invariant every done in 0..at {
+      covered[done] == any near in 0..done + 1 { line[near] and done - near <= margin }
+    }
+
     if is_occupied { end = at + margin + 1 }
     covered[at] = at < end
   }
 
   for at, is_occupied in reverse line {
+    invariant covered.size == line.size
+    invariant every near in at..line.size {
+      if line[near] { start <= near - margin }
+    }
+
+    invariant start == line.size or (at <= start + margin < line.size and line[start + margin])
+    invariant every left in 0..at {
+      covered[left] == any near in 0..left + 1 { line[near] and left - near <= margin }
+    }
+
+    invariant every done in at..line.size {
+      covered[done] == any near in 0..line.size { line[near] and (done - near).abs() <= margin }
+    }
+
     if is_occupied { start = at - margin }
     covered[at] = covered[at] or start <= at
   }
@@ -22,9 +57,71 @@ fn spread(line: [Bool], margin: u16) -> List<Bool> {
 // A margin is a square, so it can be spread along the rows, and then along the columns.
 pub fn with_margin(grid: Grid, cells: [Bool], margin: u16) -> List<Bool> {
   proved require cells.size == grid.cell_count()
+  claim result.size == cells.size
+  claim every cell in 0..cells.size {
+    result[cell]
+      == any other in 0..cells.size { cells[other] and is_near(grid, cell, other, margin) }
+  }
 
   width = grid.width
   rows = List.filled_by(grid.height, row => spread(cells[row * width..(row + 1) * width], margin))
   columns = List.filled_by(width, column => spread(rows.map(row => row[column]), margin))
-  List.filled_by(cells.size, cell => columns[cell % width][cell / width])
+  covered = List.filled_by(cells.size, cell => columns[cell % width][cell / width])
+
+  prove every row in 0..grid.height {
+    every column in 0..width {
+      rows[row][column]
+        == any x in 0..width { cells[row * width + x] and (column - x).abs() <= margin }
+    }
+  }
+
+  prove every column in 0..width {
+    every row in 0..grid.height {
+      columns[column][row]
+        == any y in 0..grid.height { rows[y][column] and (row - y).abs() <= margin }
+    }
+  }
+
+  prove every cell in 0..cells.size {
+    covered[cell]
+      == any other in 0..cells.size { cells[other] and is_near(grid, cell, other, margin) }
+  } by {
+    rows_then_columns(grid, cells, margin, rows, cell)
+  }
+
+  covered
+}
+
+proof fn rows_then_columns(grid: Grid, cells: [Bool], margin: Int, rows: [List<Bool>], cell: Int) {
+  require cells.size == grid.width * grid.height, 0 <= cell < cells.size, rows.size == grid.height
+  require every row in rows { row.size == grid.width }
+  require every row in 0..grid.height {
+    every column in 0..grid.width {
+      rows[row][column]
+        == any x in 0..grid.width { cells[row * grid.width + x] and (column - x).abs() <= margin }
+    }
+  }
+
+  claim (any y in 0..grid.height {
+    rows[y][cell % grid.width] and (cell / grid.width - y).abs() <= margin
+  }) == any other in 0..cells.size { cells[other] and is_near(grid, cell, other, margin) }
+
+  prove every y in 0..grid.height {
+    every x in 0..grid.width {
+      other = y * grid.width + x
+      0 <= other < cells.size
+        and other / grid.width == y
+        and other % grid.width == x
+        and is_near(grid, cell, other, margin)
+          == ((cell / grid.width - y).abs() <= margin and (cell % grid.width - x).abs() <= margin)
+    }
+  }
+
+  prove every other in 0..cells.size {
+    if cells[other] and is_near(grid, cell, other, margin) {
+      0 <= other / grid.width < grid.height
+        and cells[other / grid.width * grid.width + other % grid.width]
+        and rows[other / grid.width][cell % grid.width]
+    }
+  }
 }
