@@ -14,7 +14,7 @@ import ./clearance { Clearance }
 import ./frame { Frame }
 import ./lines { lines_of, read_line, wait_for_line }
 import ./mask { is_mask_for, is_set }
-import ./report { read_published }
+import ./report { Report, read_published }
 
 // Apart from --help, all input and output goes through one call of publish_frames, so its claims
 // are about the whole run.
@@ -49,6 +49,11 @@ type Failure = read_failed(io.Error) | write_failed(io.Error)
 fn load_model(options: Options) -> Model {
   learned = Background.learn(grants.readable(options.background.path()), options.tolerance)
   reopen.after_crash(() => Model.load(learned))
+}
+
+spec fn ok_answer(assessed: Report?) -> List<u8>? {
+  report = try assessed
+  if report.fault is none { report.mask.bytes } else { none }
 }
 
 // Each mask is written at once, so that none waits in a buffer for the next frame.
@@ -97,10 +102,8 @@ fn publish_frame(
   }
 
   // Holds come from the answer for each ok frame, and from nothing else.
-  claim any Bridge.assess(_, _, _) returned report {
-    clearance.answers
-      == old clearance.answers + if report.fault is none { [report.mask.bytes] } else { [] }
-  }
+  claim clearance.answers
+    == old clearance.answers + Bridge.assess.calls.filter_map(call => ok_answer(call.result))
 
   claim if succeeds {
     io.write_stdout.calls.size == 1 and io.write_stdout never failed
@@ -125,6 +128,14 @@ fn publish_frames(bridge: Bridge, edit clearance: Clearance, edit input: io.Read
     }
   }
 
+  // Each frame's holds come from all the ok frames before it, whatever has happened between them.
+  claim before publish_frame(_, given, _, _, _) {
+    given.hold == old clearance.hold
+      and given.margin == old clearance.margin
+      and given.answers
+        == old clearance.answers + Bridge.assess.calls.filter_map(call => ok_answer(call.result))
+  }
+
   // No line is left without its mask.
   claim if succeeds {
     publish_frame never failed and every contents: List<u8> {
@@ -134,6 +145,8 @@ fn publish_frames(bridge: Bridge, edit clearance: Clearance, edit input: io.Read
 
   var frame_number = 0
   while (read_line(edit input) catch e { fail Failure.read_failed(e) }) is some(line) {
+    invariant clearance.answers
+      == old clearance.answers + Bridge.assess.calls.filter_map(call => ok_answer(call.result))
     invariant frame_number == publish_frame.calls.size
     invariant every contents: List<u8> {
       if io.holds(input.name, contents) {
