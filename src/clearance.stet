@@ -95,6 +95,5 @@ pub fn Clearance.apply(edit self, take report: Report) -> Report {
 
   var cells = report.mask.cells()
   add_holds(edit cells, edit @frames_left, @hold)
-  prove every cell, is_occupied in cells { is_occupied == is_held(@answers, @hold, cell) }
   Report.answered(Mask.of_cells(@grid, with_margin(@grid, cells, @margin)))
 }

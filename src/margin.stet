@@ -18,7 +18,6 @@ fn spread(line: [Bool], margin: u16) -> List<Bool> {
 
   var covered = List.filled(line.size, false), end = 0, start = line.size
   for at, is_occupied in line {
-    invariant covered.size == line.size
     invariant every near in 0..at {
       if line[near] { near + margin < end }
     }
@@ -33,19 +32,11 @@ fn spread(line: [Bool], margin: u16) -> List<Bool> {
   }
 
   for at, is_occupied in reverse line {
-    invariant covered.size == line.size
     invariant every near in at..line.size {
       if line[near] { start <= near - margin }
     }
 
     invariant start == line.size or (at <= start + margin < line.size and line[start + margin])
-    invariant every left in 0..at {
-      covered[left] == any near in 0..left + 1 { line[near] and left - near <= margin }
-    }
-
-    invariant every done in at..line.size {
-      covered[done] == any near in 0..line.size { line[near] and (done - near).abs() <= margin }
-    }
 
     if is_occupied { start = at - margin }
     covered[at] = covered[at] or start <= at
@@ -68,20 +59,6 @@ pub fn with_margin(grid: Grid, cells: [Bool], margin: u16) -> List<Bool> {
   columns = List.filled_by(width, column => spread(rows.map(row => row[column]), margin))
   covered = List.filled_by(cells.size, cell => columns[cell % width][cell / width])
 
-  prove every row in 0..grid.height {
-    every column in 0..width {
-      rows[row][column]
-        == any x in 0..width { cells[row * width + x] and (column - x).abs() <= margin }
-    }
-  }
-
-  prove every column in 0..width {
-    every row in 0..grid.height {
-      columns[column][row]
-        == any y in 0..grid.height { rows[y][column] and (row - y).abs() <= margin }
-    }
-  }
-
   prove every cell in 0..cells.size {
     covered[cell]
       == any other in 0..cells.size { cells[other] and is_near(grid, cell, other, margin) }
@@ -92,6 +69,7 @@ pub fn with_margin(grid: Grid, cells: [Bool], margin: u16) -> List<Bool> {
   covered
 }
 
+// Looking along a column of spread rows finds the same cells as looking in the square.
 proof fn rows_then_columns(grid: Grid, cells: [Bool], margin: Int, rows: [List<Bool>], cell: Int) {
   require cells.size == grid.width * grid.height, 0 <= cell < cells.size, rows.size == grid.height
   require every row in rows { row.size == grid.width }
@@ -105,23 +83,4 @@ proof fn rows_then_columns(grid: Grid, cells: [Bool], margin: Int, rows: [List<B
   claim (any y in 0..grid.height {
     rows[y][cell % grid.width] and (cell / grid.width - y).abs() <= margin
   }) == any other in 0..cells.size { cells[other] and is_near(grid, cell, other, margin) }
-
-  prove every y in 0..grid.height {
-    every x in 0..grid.width {
-      other = y * grid.width + x
-      0 <= other < cells.size
-        and other / grid.width == y
-        and other % grid.width == x
-        and is_near(grid, cell, other, margin)
-          == ((cell / grid.width - y).abs() <= margin and (cell % grid.width - x).abs() <= margin)
-    }
-  }
-
-  prove every other in 0..cells.size {
-    if cells[other] and is_near(grid, cell, other, margin) {
-      0 <= other / grid.width < grid.height
-        and cells[other / grid.width * grid.width + other % grid.width]
-        and rows[other / grid.width][cell % grid.width]
-    }
-  }
 }

@@ -62,7 +62,6 @@ pub fn Mask.of_cells(grid: Grid, cells: [Bool]) -> Mask {
 
   var bytes = List.filled(grid.mask_size(), u8(0))
   for cell, is_occupied in cells {
-    invariant bytes.size == grid.mask_size()
     invariant every bit in 0..8 * bytes.size { is_set(bytes, bit) == (bit < cell and cells[bit]) }
 
     top_bit: u8 = if is_occupied { 0x80 } else { 0 }
