@@ -1,7 +1,9 @@
 # Notes
 
 ## Open questions about the spec
-None.
+- **Should a frame with others behind it wait out its whole deadline while rebuilds keep crashing?**
+  Here it doesn't, since rule 8 is put before rule 11. It gets two tries, and is then `down` once
+  the next line begins to arrive. With no line behind it, it goes on trying until its deadline.
 
 ## Rules that must always hold
 1. While the library is down or being rebuilt, every cell is published as occupied.
@@ -34,9 +36,7 @@ None.
   again, unless a try is under way. After two failures in a row, counting a crash as one, a frame
   waits for its try only until the next line begins to arrive. It's then `down`, and so is each
   frame until a try succeeds, so a few may be `down` just after the file has been put back.
-- A rebuild that crashes is started again for the frame that's waiting, until its deadline. After
-  two such tries, rebuilds count as failing, so it waits only until the next line begins to arrive.
-  A crash in the middle of a comparison makes that frame `down`.
+- A crash in the middle of a comparison makes that frame `down`. It isn't compared again.
 - A library that only just misses its deadlines isn't out between them. It's ready again after each
   overdue answer, so the next frame waits too, and a backlog can build.
 - A library that hangs is never killed by the bridge. Killing its process starts a rebuild.

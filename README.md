@@ -25,8 +25,8 @@ Sides are from 1 to 65535. Depths are millimeters from the camera, up to 65535, 
 **The background file** has one or more frames of the empty floor. A cell's background is the median
 of its real readings there, or the farther of the middle two. More than half of all the scans have to
 be within the tolerance of that, and one with no reading never is. A cell is free if its depth is
-within the tolerance of its background. With no reading, or no background, it's occupied.
-`--tolerance MM` is 50 by default.
+within the tolerance of its background. With no background it's occupied, and so it is with no
+reading, unless that's a dropout (below). `--tolerance MM` is 50 by default.
 
 **To change that file,** write the new one under another name, rename it over the old, and restart
 the bridge. Never record into it in place. A start can't tell a half-recorded file from a finished
@@ -42,12 +42,16 @@ Unused bits at the end are 0. With any status but `ok`, every cell is occupied.
 
 | Status | Meaning |
 |-|-|
-| `ok` | The mask is the library's answer for this frame. |
+| `ok` | The mask is the library's answer for this frame, with its holds and margins. |
 | `wrong-size` | The frame's size, or its number of depths, isn't the background's. |
 | `unreadable` | The line isn't a frame, or was cut off before its end. |
 | `late` | The library is slow, stuck or being rebuilt. It missed `--deadline TIME` (100ms by default) for this frame, or for an earlier one and isn't ready yet. |
 | `down` | The library crashed, couldn't be rebuilt, or gave a mask of the wrong size. Standard error says which. |
 | `bad-answer` | The library's answer was malformed, as when an unused bit is set. |
+
+**A frame that waits for a rebuild** from the right contents is `ok` if there's time for it, even if
+the file was put back by a rename, or the library crashes again while it's being rebuilt. If
+rebuilds keep failing or crashing, a frame waits only until the next one begins to arrive.
 
 **Frames don't pile up behind a library that's out.** A frame may wait for it until its deadline.
 Once one has been `late`, the rest are `late` at once until the library is ready again, and the
@@ -61,6 +65,41 @@ it exits. It exits with 101 if the library crashes while it first loads the file
 that restarts the library is killed. The planner should treat the floor as occupied whenever masks
 stop coming.
 
+## A mask to drive by
+
+Three options make the mask fit for a robot. Each is a whole number from 0 to 65535, and is 0 by
+default, which turns it off. They apply in this order.
+
+- **`--dropout CELLS`** frees specks of missing readings. A patch is a whole group of occupied cells,
+  joined at sides or corners. It's a dropout, and the library calls it free, if it has at most CELLS
+  cells, each has a background but no reading, and it isn't the whole grid. Any other patch stays in
+  full, so a gap that touches a person stays.
+- **`--hold FRAMES`** keeps a cell occupied for FRAMES more `ok` frames after the library last called
+  it so. Other frames start no hold and use none up, so holds outlast any crash or outage.
+- **`--margin CELLS`** occupies every cell within CELLS columns and CELLS rows of an occupied or held
+  one, up to the grid's edges. A margin's own cells aren't held, and get no margin.
+
+Here a speck in the first cell is ignored. Then someone stands in the last, and gets a margin. The
+camera misses them for a frame, and the hold covers that.
+
+    $ tmp/main --dropout 1 --hold 1 --margin 1 testdata/aisle.txt <<END
+    4x3    0 1000 1000 1000  3000 3000 3000 3000  3000 3000 3000 2400
+    4x3 1000 1000 1000 1000  3000 3000 3000 3000  3000 3000 3000 1250
+    4x3 1000 1000 1000 1000  3000 3000 3000 3000  3000 3000 3000    0
+    4x3 1000 1000 1000 1000  3000 3000 3000 3000  3000 3000 3000 2400
+    END
+    1 ok 4x3 0000
+    2 ok 4x3 0330
+    3 ok 4x3 0330
+    4 ok 4x3 0000
+
+**Warning: keep `--dropout` far below a person's size.** Something dark gives no readings, and is
+freed if it shows no more than that many cells.
+
+**Warning: noise beyond the tolerance gets margins too.** With 15 mm of noise,
+`--dropout 4 --margin 4 --hold 5` leaves a 12x12 robot a tenth of its places clear at a tolerance of
+50, and all of them at 80.
+
 ## What's proved
 
 These hold for any input, whatever the library answers, and if it doesn't answer at all.
@@ -72,20 +111,24 @@ These hold for any input, whatever the library answers, and if it doesn't answer
   mask, which has one bit for each cell, no spare byte, and zeros in its unused bits.
 - A cell is free in that line only if the library said so when it was asked about that same frame.
   So with no answer, because the library is down, late or being rebuilt, every cell is occupied.
-- A mask marked `ok` is exactly the library's answer. Any other has every cell occupied.
+- In a mask marked `ok`, a cell is occupied exactly when it's within the margin of one that the
+  library called occupied, in this frame or in the last `--hold` `ok` frames before it. So other
+  frames, and answers that were dropped, have no effect on it. Any other mask has every cell
+  occupied. That each option is passed to the right place is only tested.
 - A line is accepted exactly when it has the grid's size, one depth for each cell and its line end,
   and the frame has those depths in order. Any other line has every cell occupied, and never reaches
   the library.
 - An accepted frame is offered to the library just once, or not at all if the bridge counts the
-  library as out. If that call returns a well-formed mask in time, it's published as `ok`. When the
-  library counts as out, and as ready again, is only tested.
-- Splitting the input, reading a frame and making a mask's line never go out of range or overflow.
+  library as out, or the rebuild for that frame fails. If that call returns a well-formed mask in
+  time, the frame is `ok`. When the library counts as out, and as ready again, is only tested.
+- Splitting the input, reading a frame, adding holds and margins, and making a mask's line never go
+  out of range or overflow.
 
 ## Where the proofs stop
 
 - **At the library.** Nothing is proved about the C code, including that it reports the right grid,
-  puts cells in row order and frees only those that match the background. The proofs trust Stet's
-  runtime to give each call its own answer, and to rebuild the model after a crash.
+  puts cells in row order and frees only dropouts and those that match the background. The proofs
+  trust Stet's runtime to give each call its own answer, and to rebuild the model after a crash.
 - **At time and memory.** They don't say how soon a mask is published, or that the bridge keeps
   running. A line may be of any length, so one that never ends would use up its memory.
 
@@ -96,8 +139,10 @@ The size of each mask that the library returns is checked on every call. These a
 | What | How |
 |-|-|
 | The library's answers | test/learning.py compares them with a plain version of the rules above, and test/medians.py with worked examples. |
+| Dropouts, and the three options together | test/options.py compares them with a plain version, also through crashes, failed rebuilds and stalls. test/worked.py has examples, and test/library.sh tries every 3x3 frame for a freed person. |
+| 30 frames a second at 640x480, and memory that doesn't grow with the hold | slow/rate.py, which is run by hand, times the costliest frames. test/costs.py checks that large values take no more time or memory than small ones. |
 | The library's use of memory | test/library.sh runs it under sanitizers, with damaged files and failed allocations, and checks its SHA-256. |
-| Carrying on after a crash | test/crashes.py kills the real library under the built program. |
+| Carrying on after a crash | test/crashes.py kills the real library under the built program, even again and again in one rebuild. |
 | That a crash never changes an `ok` mask | test/contents.py changes what the file holds at random. A rebuild compares its SHA-256 with the start's. |
 | Which file a rebuild reads | test/rebuilds.py changes the files, links and folders around it at random. |
 | A long hang, and the masks around it | test/hangs.py stops the library under a stream of frames that all differ. |

@@ -116,7 +116,7 @@ fn publish_frame(
 }
 
 fn publish_frames(bridge: Bridge, edit clearance: Clearance, edit input: io.Reader) {
-  proved require clearance.grid == bridge.grid
+  proved require clearance.grid == bridge.grid and clearance.answers.size == 0
   proved require input.position() == 0 and input.end == system.no_limit
   claim never uses Stdout except [publish_frame]
   claim never uses Stdin except [read_line, wait_for_line]
