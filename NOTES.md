@@ -1,14 +1,13 @@
 # Notes
 
 ## Open questions about the spec
-- **Should a frame with others behind it wait out its whole deadline while rebuilds keep crashing?**
-  Here it doesn't, since rule 8 is put before rule 11. It gets two tries, and is then `down` once
-  the next line begins to arrive. With no line behind it, it goes on trying until its deadline.
+None.
 
 ## Rules that must always hold
 1. While the library is down or being rebuilt, every cell is published as occupied.
 2. A cell is published as free only when the library's answer for that same frame says so.
-3. Each mask has exactly one bit for each cell, in row order, and its unused trailing bits are zero.
+3. Each mask has exactly one bit for each cell of the window, in row order, and its unused trailing
+   bits are zero. Without `--window`, the window is the whole grid.
 4. A frame whose size doesn't match the background is rejected, and every cell is occupied.
 5. A crash of the library doesn't stop the bridge. Every frame still gets its mask, in order, and
    cells are free again once the library has been rebuilt from the saved file.
@@ -17,9 +16,13 @@
    crashed, whatever happens to the file.
 8. However long the library is out, frames don't pile up behind it, and each gets one mask, in order.
 9. No cell is free within the margin of one that the library called occupied, in this frame or in
-   the last `--hold` `ok` frames before it.
-10. An `ok` mask is the library's answer with its holds and margins, and nothing more.
-11. A frame that waits for a rebuild from the right contents is `ok` if there's time for it.
+   the last `--hold` `ok` frames before it, even if that one is outside the window.
+10. An `ok` mask is the window's part of the library's answer with its holds and margins, and nothing
+    more.
+11. A frame that waits for a rebuild from the right contents is `ok` if there's time for it. But while
+    rebuilds keep crashing, a frame with another behind it needn't wait out its deadline.
+12. A window that covers the whole grid gives the same answers as none.
+13. Every mask of a run has the window's size, and no cell outside the window is published.
 
 ## Other rules that a user would notice
 - A rack that stands where it always does is published as free. The planner has its own map of them.
@@ -36,6 +39,7 @@
   again, unless a try is under way. After two failures in a row, counting a crash as one, a frame
   waits for its try only until the next line begins to arrive. It's then `down`, and so is each
   frame until a try succeeds, so a few may be `down` just after the file has been put back.
+- While rebuilds keep crashing, a frame with no line behind it goes on trying until its deadline.
 - A crash in the middle of a comparison makes that frame `down`. It isn't compared again.
 - A library that only just misses its deadlines isn't out between them. It's ready again after each
   overdue answer, so the next frame waits too, and a backlog can build.
@@ -47,5 +51,9 @@
   planner can tell a mask's age only by its frame number.
 - A cell that's farther away than its background, as when a pallet has gone, is occupied too.
 - Every line of the background file has to be a whole scan, with its line end. A blank one is an error.
-- At 640x480 the bridge keeps up with 30 frames a second, whatever the dropout, hold and margin are.
-  Its memory doesn't grow with the hold.
+- A window's numbers may have leading zeros, which are left out when they're printed, but no sign.
+- A window is checked against the grid once the background has loaded, before any frame is read. So
+  a bad background file is reported first, and a window that doesn't fit is refused with no input too.
+- A frame is checked in full, so a depth that can't be read outside the window makes it `unreadable`.
+- At 640x480 the bridge keeps up with 30 frames a second, whatever the dropout, hold, margin and
+  window are. Its memory doesn't grow with the hold.
