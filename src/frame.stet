@@ -10,7 +10,7 @@ pub type Rejection = unreadable | wrong_size
 
 fn parse_side(digits: [u8]) -> Side? { Side.of(try digits.parse_digits(10)) }
 
-fn parse_grid(word: [u8]) -> Grid? {
+pub fn parse_grid(word: [u8]) -> Grid? {
   // It reads exactly the words such as "4x3" whose sides are in range, with the width first.
   claim every grid: Grid {
     (result == grid)
