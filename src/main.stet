@@ -1,5 +1,5 @@
 // floorbridge [--tolerance MM] [--deadline TIME] [--dropout CELLS] [--hold FRAMES]
-//   [--margin CELLS] BACKGROUND
+//   [--margin CELLS] [--window WIDTHxHEIGHT+COLUMN+ROW] BACKGROUND
 //
 // Reads depth frames from standard input, and publishes a mask for each on standard output.
 import cli
@@ -15,12 +15,13 @@ import ./frame { Frame }
 import ./lines { lines_of, read_line, wait_for_line }
 import ./mask { is_mask_for, is_set }
 import ./report { Report, read_published }
+import ./window { Window }
 
 // Apart from --help, all input and output goes through one call of publish_frames, so its claims
 // are about the whole run.
 claim never uses Stdout except [publish_frames, cli.read, cli.report]
 claim never uses Stdin except [publish_frames, io.stdin]
-claim before publish_frames(_, _, _) { publish_frames never called }
+claim before publish_frames(_, _, _, _) { publish_frames never called }
 
 // Reads a depth frame from each line of input, and prints which cells of the floor are occupied.
 data Options {
@@ -30,6 +31,7 @@ data Options {
   dropout: u16 = 0,            // the largest patch of missing readings that counts as free
   hold: u16 = 0,               // how many more ok frames an occupied cell stays occupied for
   margin: u16 = 0,             // how many cells around an occupied or held one are occupied too
+  window: Window?,             // the part of the grid to publish, in place of all of it
 }
 
 type Deadline = Duration where it > 0s, "has to be more than 0"
@@ -40,7 +42,8 @@ Options is cli.Cli {
   deadline as "--deadline TIME",
   dropout as "--dropout CELLS",
   hold as "--hold FRAMES",
-  margin as "--margin CELLS"
+  margin as "--margin CELLS",
+  window as "--window WIDTHxHEIGHT+COLUMN+ROW"
 }
 
 type Failure = read_failed(io.Error) | write_failed(io.Error)
@@ -60,18 +63,19 @@ spec fn ok_answer(assessed: Report?) -> List<u8>? {
 fn publish_frame(
   bridge: Bridge,
   edit clearance: Clearance,
+  window: Window,
   frame_number: Int,
   line: [u8],
   wait_for_next_frame: fn(),
 ) {
-  proved require clearance.grid == bridge.grid
+  proved require clearance.grid == bridge.grid and window.fits(bridge.grid)
   claim clearance.grid == old clearance.grid
   claim clearance.hold == old clearance.hold and clearance.margin == old clearance.margin
   claim before io.write_stdout(text) {
     any Bridge.assess(_, assessed, _) returned report {
       assessed == line
-        and any Clearance.apply(_, given) returned published {
-          given == report and text == published.line(frame_number).bytes
+        and any Clearance.apply(_, given) returned whole {
+          given == report and text == window.crop(whole).line(frame_number).bytes
         }
     }
   }
@@ -80,22 +84,27 @@ fn publish_frame(
   claim before io.write_stdout(text) {
     read_published(text) is some(published)
       and published.number == signed_decimal(frame_number)
-      and is_mask_for(bridge.grid, published.mask)
-      and every cell in 0..bridge.grid.cell_count() {
+      and published.size
+        == signed_decimal(window.size.width) + ['x'] + signed_decimal(window.size.height)
+      and is_mask_for(window.size, published.mask)
+      and every cell in 0..window.size.cell_count() {
         is_set(published.mask, cell)
           or any Background.compare(_, asked, _) returned :ok(answer) {
-            Frame.parse(line, bridge.grid) returned asked and not is_set(answer, cell)
+            Frame.parse(line, bridge.grid) returned asked
+              and not is_set(answer, window.place(bridge.grid, cell))
           }
       }
   }
 
-  // An ok mask is the library's answer with its holds and margins, and nothing more.
+  // An ok mask is the window's part of the library's answer with its holds and margins, and nothing
+  // more. Those come from anywhere in the grid.
   claim before io.write_stdout(text) {
     read_published(text) is some(published)
       and if published.status == "ok".bytes {
         any Background.compare(_, _, _) returned :ok(answer) {
-          every cell in 0..bridge.grid.cell_count() {
-            is_set(published.mask, cell) == (old clearance).covers(answer, cell)
+          every cell in 0..window.size.cell_count() {
+            is_set(published.mask, cell)
+              == (old clearance).covers(answer, window.place(bridge.grid, cell))
           }
         }
       }
@@ -111,25 +120,32 @@ fn publish_frame(
 
   claim never uses Stdout except [io.write_stdout]
 
-  report = clearance.apply(bridge.assess(line, wait_for_next_frame))
+  // The window comes last, since someone just outside it has a margin that reaches in.
+  report = window.crop(clearance.apply(bridge.assess(line, wait_for_next_frame)))
   io.write_stdout(report.line(frame_number)) catch e { fail Failure.write_failed(e) }
 }
 
-fn publish_frames(bridge: Bridge, edit clearance: Clearance, edit input: io.Reader) {
+fn publish_frames(
+  bridge: Bridge,
+  edit clearance: Clearance,
+  window: Window,
+  edit input: io.Reader,
+) {
+  proved require window.fits(bridge.grid)
   proved require clearance.grid == bridge.grid and clearance.answers.size == 0
   proved require input.position() == 0 and input.end == system.no_limit
   claim never uses Stdout except [publish_frame]
   claim never uses Stdin except [read_line, wait_for_line]
 
   // Whatever the input holds, the nth mask is numbered n, and is for its nth line.
-  claim before publish_frame(_, _, number, line, _) {
+  claim before publish_frame(_, _, _, number, line, _) {
     number == publish_frame.calls.size + 1 and every contents: List<u8> {
       if io.holds(old input.name, contents) { lines_of(contents).get(number - 1) == line }
     }
   }
 
   // Each frame's holds come from all the ok frames before it, whatever has happened between them.
-  claim before publish_frame(_, given, _, _, _) {
+  claim before publish_frame(_, given, _, _, _, _) {
     given.hold == old clearance.hold
       and given.margin == old clearance.margin
       and given.answers
@@ -157,7 +173,14 @@ fn publish_frames(bridge: Bridge, edit clearance: Clearance, edit input: io.Read
     }
 
     frame_number += 1
-    publish_frame(bridge, edit clearance, frame_number, line, () => wait_for_line(edit input))
+    publish_frame(
+      bridge,
+      edit clearance,
+      window,
+      frame_number,
+      line,
+      () => wait_for_line(edit input),
+    )
   }
 }
 
@@ -165,8 +188,14 @@ fn publish_frames(bridge: Bridge, edit clearance: Clearance, edit input: io.Read
 fn run(bridge: Bridge, options: Options) -> u8 {
   claim (result == 0) == (publish_frames returned _)
 
+  window = options.window else Window.whole(bridge.grid)
+  if not window.fits(bridge.grid) {
+    message = "--window {window} isn't inside the {bridge.grid} grid"
+    return io.report(2, "floorbridge: {system.unquoted_line(message)}")
+  }
+
   var input = io.stdin(), clearance = Clearance(bridge.grid, options.hold, options.margin)
-  publish_frames(bridge, edit clearance, edit input) catch failure {
+  publish_frames(bridge, edit clearance, window, edit input) catch failure {
     return match failure {
       :read_failed(e) => io.report(2, "floorbridge: {e}")
       :write_failed(e) => io.report(3, "floorbridge: a mask wasn't published: {e}")

@@ -28,6 +28,8 @@ test "every line gets its own mask, in order" (inputs: List<Input>) with scenari
 
   with_tool(() => {
     expect run_command(aisle, input: input) == CommandResult { stdout: expected }
+    expect run_command("{aisle} --window 4x3+0+0", input: input)
+      == CommandResult { stdout: expected }
   })
 }
 
@@ -90,6 +92,34 @@ test "a count is a whole number from 0 to 65535" with scenarios {
     for wrong in ["65536", "-1", "1.5", "1e3", "0x10", "1_0", "many", ""] {
       run = run_command("{aisle} {option} {wrong}", input: empty_aisle)
       expect run.exit_code == 2 and run.stdout == ""
+    }
+  })
+}
+
+test "every line has the window's size, and frames keep the camera's" with scenarios {
+  with_tool(() => {
+    input = person_in_aisle + "3x2 1000 1000 1000 3000 3000 3000\n" + "static\n" + empty_aisle
+    stdout = "1 ok 3x2 08\n2 wrong-size 3x2 fc\n3 unreadable 3x2 fc\n4 ok 3x2 00\n"
+    expect run_command("{aisle} --window 3x2+1+0", input: input) == CommandResult { stdout }
+  })
+}
+
+test "a malformed window is a wrong option" with scenarios {
+  with_tool(() => {
+    for wrong in ["3x2+1", "0x2+1+0", "+3x2+1+0", "-3x2+1+0", "3x2+65536+0", ""] {
+      run = run_command("{aisle} --window {wrong}", input: empty_aisle)
+      expect run.exit_code == 2 and run.stdout == "" and run.stderr.contains("--window")
+    }
+  })
+}
+
+test "a window that isn't inside the grid is refused, even with no input" with scenarios {
+  window = each("3x2+2+0", "3x2+0+2", "3x4+0+0", "65535x65535+65535+65535")
+  with_tool(() => {
+    stderr = "floorbridge: --window {window} isn't inside the 4x3 grid\n"
+    for input in [empty_aisle, ""] {
+      expect run_command("{aisle} --window {window}", input: input)
+        == CommandResult { exit_code: 2, stderr }
     }
   })
 }

@@ -3,6 +3,8 @@ must only panic explicitly
 
 import ./frame { parse_grid }
 import ./grid { Grid }
+import ./mask { Mask, is_set }
+import ./report { Report }
 
 // `column` and `row` are those of its first cell in the camera's grid.
 pub data Window { size: Grid, column: u16, row: u16 }
@@ -11,6 +13,34 @@ pub fn Window.whole(grid: Grid) -> Window { Window { size: grid, column: 0, row:
 
 pub fn Window.fits(self, grid: Grid) -> Bool {
   @column + @size.width <= grid.width and @row + @size.height <= grid.height
+}
+
+// Where one of the window's own cells is in the camera's grid.
+pub spec fn Window.place(self, grid: Grid, cell: Int) -> Int {
+  (@row + cell / @size.width) * grid.width + @column + cell % @size.width
+}
+
+// Returns the window's part of a report on the whole grid.
+pub fn Window.crop(self, take report: Report) -> Report {
+  proved require @fits(report.mask.grid)
+  claim result.mask.grid == @size and result.fault == (old report).fault
+  claim every cell in 0..@size.cell_count() {
+    is_set(result.mask.bytes, cell)
+      == is_set((old report).mask.bytes, @place((old report).mask.grid, cell))
+  }
+
+  grid = report.mask.grid
+  if @size == grid { return report }
+  if report.fault is some(fault) { return Report.failed(fault, @size) }
+
+  cells = report.mask.cells()
+  var inside = List<Bool>()
+  for row in 0..@size.height {
+    start = (@row + row) * grid.width + @column
+    inside.extend(cells[start..start + @size.width])
+  }
+
+  Report.answered(Mask.of_cells(@size, inside))
 }
 
 pub Window is Shown {

@@ -30,6 +30,26 @@ test "a window fits up to the grid's edges, and no further" {
   }
 }
 
+test "a cropped mask has the window's cells in row order, and no others" {
+  // The rows are 10010, 01101, 11100 and 00011.
+  mask = Mask.of(Grid { width: 5, height: 4 }, [0x93, 0x78, 0x30]) else panic("that's a mask")
+  (text, line) = each(
+    ("5x4+0+0", "1 ok 5x4 937830\n"),
+    ("3x2+1+1", "1 ok 3x2 d8\n"),
+    ("5x2+0+2", "1 ok 5x2 e0c0\n"),
+    ("1x4+4+0", "1 ok 1x4 50\n"),
+    ("1x1+1+0", "1 ok 1x1 00\n"),
+  )
+
+  expect window(text).crop(Report.answered(mask)).line(1) == line
+}
+
+test "a cropped fault keeps its status, and has every cell occupied" {
+  fault = each(report.Fault.all)
+  expect window("3x3+1+0").crop(Report.failed(fault, Grid { width: 5, height: 4 })).line(1)
+    == "1 {fault.word} 3x3 ff80\n"
+}
+
 test "the largest numbers don't wrap around into the grid" {
   grid = Grid { width: 65_535, height: 65_535 }
   expect window("1x1+65534+65534").fits(grid)
