@@ -37,14 +37,22 @@ class Plain:
         self.margin = rng.choice([0, 0, 0, 1, 1, 2, 3, 8, width - 1, height - 1, 65535])
         self.options = f"--dropout {self.dropout} --hold {self.hold} --margin {self.margin}".split()
         self.answers = []
+        self.size, self.window = f"{width}x{height}", self.cells
+
+    def add_window(self):
+        (top, bottom), (left, right) = (
+            sorted(self.rng.sample(range(side + 1), 2)) for side in (self.height, self.width))
+        self.size = f"{right - left}x{bottom - top}"
+        self.window = list(itertools.product(range(top, bottom), range(left, right)))
+        self.options += ["--window", f"{self.size}+{left}+{top}"]
 
     def line(self, frame):
         return frame_line(self.width, self.height, frame.values())
 
     def published(self, status, occupied):
-        bits = "".join("1" if cell in occupied else "0" for cell in self.cells)
+        bits = "".join("1" if cell in occupied else "0" for cell in self.window)
         bits += "0" * (-len(bits) % 8)
-        return f"{status} {self.width}x{self.height} {int(bits, 2):0{len(bits) // 4}x}"
+        return f"{status} {self.size} {int(bits, 2):0{len(bits) // 4}x}"
 
     def draw_frame(self):
         weights = [1, self.rng.choice([0, 0, 0.02, 0.1]), self.rng.choice([0, 0.05, 0.3, 1, 50])]
@@ -71,8 +79,10 @@ class Plain:
         bridge.expect(self.line(frame), self.next_ok(frame))
 
 
-def check_floor(rng, width, height, frame_count):
+def check_floor(rng, width, height, frame_count, has_window=False):
     plain = Plain(rng, width, height)
+    if has_window:
+        plain.add_window()
     save("floor", plain.line(plain.floor))
     with Bridge("floor", *plain.options) as bridge:
         for _ in range(frame_count):
@@ -118,8 +128,10 @@ class Troubles:
         os.kill(library, self.plain.rng.choice([signal.SIGCONT, signal.SIGKILL]))
 
 
-def check_troubles(rng):
+def check_troubles(rng, has_window=False):
     plain = Plain(rng, rng.randint(4, 12), rng.randint(4, 12))
+    if has_window:
+        plain.add_window()
     save("floor", plain.line(plain.floor))
     with open("log", "w") as log, Bridge("floor", *plain.options, deadline="200ms", stderr=log) as bridge:
         troubles = Troubles(plain, bridge)
@@ -132,12 +144,13 @@ def check_troubles(rng):
                 bridge.expect_eventually(plain.line(frame), plain.next_ok(frame), troubles.late)
 
 
-rng = random.Random(1)
-for _ in range(30):
-    check_troubles(rng)
+if __name__ == "__main__":  # windows.py imports this.
+    rng = random.Random(1)
+    for _ in range(30):
+        check_troubles(rng)
 
-for _ in range(500):
-    check_floor(rng, rng.randint(1, 12), rng.randint(1, 12), 20)
+    for _ in range(500):
+        check_floor(rng, rng.randint(1, 12), rng.randint(1, 12), 20)
 
-for width, height in [(2000, 1), (1, 2000), (61, 47)] * 3:
-    check_floor(rng, width, height, 5)
+    for width, height in [(2000, 1), (1, 2000), (61, 47)] * 3:
+        check_floor(rng, width, height, 5)

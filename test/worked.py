@@ -16,10 +16,11 @@ def start(floor, options):
     return Bridge("floor", *options.split())
 
 
-def check(floor, options, steps):
+def check(floor, options, steps, size=None):
+    size = size or frame(floor).split()[0]
     with start(floor, options) as bridge:
         for picture, mask in steps:
-            bridge.expect(frame(picture), f"ok {frame(floor).split()[0]} {mask}")
+            bridge.expect(frame(picture), f"ok {size} {mask}")
 
 
 def test_a_dropout_is_a_small_patch_with_no_person_in_it():
@@ -90,6 +91,67 @@ def test_dropouts_come_first_then_holds_then_margins():
         (".P...0.", "e0"), (".0.....", "e0"), (".0.....", "00"),
         ("....00.", "1e"), ("...0...", "1e"), (".......", "00"),
     ])
+
+
+def test_a_window_has_its_own_cells_and_no_others():
+    check("..... ..... ..... .....", "--window 3x2+1+1", [
+        ("..... ..... ..... .....", "00"),
+        ("..... ..P.. ..... .....", "40"),
+        ("..... ..... ...P. .....", "04"),
+        ("P.... ..... ..... ....P", "00"),
+        ("PPPPP P...P P...P PPPPP", "00"),
+    ], size="3x2")
+
+
+def test_a_windows_rows_arent_padded():
+    check("............ ............ ............", "--window 9x2+2+0", [
+        ("..P.......P. ............ ............", "808000"),
+        ("............ ..P.......P. ............", "004040"),
+    ], size="9x2")
+
+
+def test_a_window_may_be_the_whole_grid_or_its_last_cell():
+    with start(".... .... ....", "--window 4x3+0+0") as bridge:
+        bridge.expect(frame(".... ..P. ...."), "ok 4x3 0200")
+        bridge.expect(frame(".."), "wrong-size 4x3 fff0")
+
+    check("..... ..... ..... .....", "--window 1x1+4+3", [
+        ("..... ..... ..... .....", "00"),
+        ("..... ..... ..... ....P", "80"),
+        ("..... ..... ..... ....0", "80"),
+    ], size="1x1")
+
+
+def test_frames_keep_the_cameras_size_and_are_checked_in_full():
+    floor = "..... ..... ..... ....."
+    with start(floor, "--window 3x3+1+0") as bridge:
+        bridge.expect(frame("... ... ..."), "wrong-size 3x3 ff80")
+        bridge.expect("hello\n", "unreadable 3x3 ff80")
+        bridge.expect(frame(floor), "ok 3x3 0000")
+        bridge.expect(frame(floor).replace("3000", "x", 1), "unreadable 3x3 ff80")
+
+
+def test_a_window_works_with_the_other_options():
+    floor = "....... ....... ....... ....... ......."
+    check(floor, "--window 5x3+1+1 --dropout 1 --hold 1 --margin 1", [
+        ("....... ....... ...0... ....... .......", "0000"),
+        ("....... ....... ..P.... ....... .......", "e738"),
+        (floor, "e738"),
+        (floor, "0000"),
+        ("....... .....P. ....... ....... .......", "18c0"),
+    ], size="5x3")
+
+
+def test_someone_outside_the_window_has_a_margin_inside_it_even_while_held():
+    check("......", "--window 3x1+3+0 --hold 1 --margin 2", [
+        ("P.....", "00"), ("..P...", "c0"), ("......", "c0"), ("......", "00"),
+    ], size="3x1")
+
+
+def test_a_patch_doesnt_end_at_the_windows_edge():
+    check("......", "--window 2x1+3+0 --dropout 2", [
+        ("..P0..", "80"), (".000..", "80"), ("..00..", "00"), ("...00.", "00"),
+    ], size="2x1")
 
 
 run_tests(globals())
