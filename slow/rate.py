@@ -14,12 +14,14 @@ sys.dont_write_bytecode = True
 sys.path.append(f"{top}/test")
 os.environ.setdefault("PROGRAM", f"{top}/tmp/main")
 
-from costs import COSTLY_FRAMES, replay_time, save_replay
+from costs import COSTLY_FRAMES, COSTLY_WINDOWS, replay_time, save_replay
 
 with tempfile.TemporaryDirectory() as folder:
     os.chdir(folder)
     for shares in COSTLY_FRAMES:
         save_replay(shares, 30)
-        slowest = max(replay_time(*values) for values in itertools.product([0, 4, 65535], repeat=3))
-        print(f"{shares}: {30 / slowest:.0f} frames a second", flush=True)
-        assert slowest < 1
+        for window in [None, *COSTLY_WINDOWS]:
+            choices = itertools.product([0, 4, 65535], repeat=3)
+            slowest = max(replay_time(*values, window) for values in choices)
+            print(f"{shares}, window {window}: {30 / slowest:.0f} frames a second", flush=True)
+            assert slowest < 1

@@ -12,6 +12,9 @@ WIDTH, HEIGHT = 640, 480
 # Each gives the shares of floor, people and missing readings.
 COSTLY_FRAMES = [(199, 0, 1), (6, 0, 4), (6, 1, 3), (0, 1, 0), (0, 0, 1)]
 
+# The largest that have to be cut out of the grid.
+COSTLY_WINDOWS = ["639x480+1+0", "640x479+0+1"]
+
 rng = random.Random(1)
 
 
@@ -25,8 +28,9 @@ def save_replay(shares, count):
     save("frames", draw_frame(*shares) * count)
 
 
-def replay_time(dropout, hold, margin):
+def replay_time(dropout, hold, margin, window=None):
     options = f"--deadline 1m --dropout {dropout} --hold {hold} --margin {margin}".split()
+    options += ["--window", window] if window else []
     with open("frames") as frames:
         start = time.monotonic()
         run = subprocess.run([os.environ["PROGRAM"], "floor", *options], stdin=frames, capture_output=True)
@@ -43,6 +47,13 @@ def test_large_values_take_no_longer_than_small_ones():
         for large in (200, 65535):
             ratios = (replay_time(large, large, large) / replay_time(1, 1, 1) for _ in range(10))
             assert any(ratio < 1.5 for ratio in ratios), (shares, large)
+
+
+def test_a_window_adds_little_time():
+    save_replay((6, 1, 3), 10)
+    for window in COSTLY_WINDOWS:
+        ratios = (replay_time(0, 0, 0, window) / replay_time(0, 0, 0) for _ in range(10))
+        assert any(ratio < 1.5 for ratio in ratios), window
 
 
 def peak_kilobytes(hold):
