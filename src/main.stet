@@ -137,6 +137,9 @@ fn publish_frames(
   claim never uses Stdout except [publish_frame]
   claim never uses Stdin except [read_line, wait_for_line]
 
+  // Every mask of the run is for the same window.
+  claim before publish_frame(_, _, given, _, _, _) { given == window }
+
   // Whatever the input holds, the nth mask is numbered n, and is for its nth line.
   claim before publish_frame(_, _, _, number, line, _) {
     number == publish_frame.calls.size + 1 and every contents: List<u8> {
@@ -187,6 +190,17 @@ fn publish_frames(
 // Returns the exit code.
 fn run(bridge: Bridge, options: Options) -> u8 {
   claim (result == 0) == (publish_frames returned _)
+
+  // The window is the one that was asked for, or else the whole grid.
+  claim before publish_frames(_, _, given, _) {
+    given == (options.window else Window { size: bridge.grid, column: 0, row: 0 })
+  }
+
+  // Nothing is published just when that has a column or a row beyond the grid's last.
+  claim (publish_frames never called)
+    == (options.window is some(asked)
+      and (asked.column + asked.size.width > bridge.grid.width
+        or asked.row + asked.size.height > bridge.grid.height))
 
   window = options.window else Window.whole(bridge.grid)
   if not window.fits(bridge.grid) {

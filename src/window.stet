@@ -20,6 +20,22 @@ pub spec fn Window.place(self, grid: Grid, cell: Int) -> Int {
   (@row + cell / @size.width) * grid.width + @column + cell % @size.width
 }
 
+// A window's cells keep their rows and columns, so none is from outside it or wraps to another row.
+pub proof fn places_are_inside(window: Window, grid: Grid, cell: Int) {
+  require window.fits(grid), 0 <= cell < window.size.cell_count()
+
+  spec place = window.place(grid, cell)
+  claim 0 <= place < grid.cell_count()
+  claim place / grid.width - window.row == cell / window.size.width < window.size.height
+  claim place % grid.width - window.column == cell % window.size.width
+}
+
+// A window of the grid's own size leaves each cell where it is.
+pub proof fn whole_moves_no_cell(window: Window, cell: Int) {
+  require window.fits(window.size), 0 <= cell < window.size.cell_count()
+  claim window.place(window.size, cell) == cell
+}
+
 // Returns the window's part of a report on the whole grid.
 pub fn Window.crop(self, take report: Report) -> Report {
   proved require @fits(report.mask.grid)
@@ -36,6 +52,11 @@ pub fn Window.crop(self, take report: Report) -> Report {
   cells = report.mask.cells()
   var inside = List<Bool>()
   for row in 0..@size.height {
+    invariant inside.size == row * @size.width
+    invariant every cell in 0..inside.size {
+      inside[cell] == is_set(report.mask.bytes, @place(grid, cell))
+    }
+
     start = (@row + row) * grid.width + @column
     inside.extend(cells[start..start + @size.width])
   }
