@@ -38,7 +38,8 @@ are `ok` again once the old contents are back.
 
 **Each frame gets one line of output:** its number, a status, the grid's size and the mask in hex.
 The mask has a bit for each cell, in row order from the top bit of the first byte, and 1 is occupied.
-Unused bits at the end are 0. With any status but `ok`, every cell is occupied.
+Unused bits at the end are 0. With any status but `ok`, every cell is occupied. With `--window`
+(below), the size and the mask are the window's.
 
 | Status | Meaning |
 |-|-|
@@ -100,6 +101,30 @@ freed if it shows no more than that many cells.
 `--dropout 4 --margin 4 --hold 5` leaves a 12x12 robot a tenth of its places clear at a tolerance of
 50, and all of them at 80.
 
+## Publishing part of the floor
+
+**`--window WIDTHxHEIGHT+COLUMN+ROW`** publishes just a rectangle of the grid, WIDTH columns by HEIGHT
+rows, whose first cell is in that column and row. Both count from 0, at a frame's first depth. All
+four are in plain digits, up to 65535, and a side can't be 0. A window that isn't wholly inside the
+background's grid is a wrong option, so nothing is published.
+
+Every line then gives the window's size, whatever its status, and its mask is laid out as for a grid
+of that size. The background file and the frames keep the camera's full size. This window is columns
+1 to 3 of rows 0 and 1:
+
+    $ tmp/main --window 3x2+1+0 testdata/aisle.txt <<END
+    4x3 1000 1000 1000 1000  3000 3000 1250 3000  3000 3000 3000 2400
+    4x3 1000 1000 1000 1000  3000 3000 3000 3000  3000 3000 3000 1250
+    3x2 1000 1000 1000  3000 3000 3000
+    END
+    1 ok 3x2 08
+    2 ok 3x2 00
+    3 wrong-size 3x2 fc
+
+The window is cut out last, after dropouts, holds and margins have been worked out on the whole grid.
+So someone just outside it has a margin that reaches in, and a patch doesn't end at its edge. With
+`--margin 1`, the second line above is `2 ok 3x2 0c`.
+
 ## What's proved
 
 These hold for any input, whatever the library answers, and if it doesn't answer at all.
@@ -107,22 +132,26 @@ These hold for any input, whatever the library answers, and if it doesn't answer
 - The nth line of output has the number n, and is the mask for the nth line of input. If the bridge
   reaches the end of its input and exits with 0, every line has had exactly one mask, even a last
   one that was cut off. Apart from `--help`, nothing else goes to standard output.
-- Each line of output has four fields. It gives the grid's size, and its hex decodes to exactly the
-  mask, which has one bit for each cell, no spare byte, and zeros in its unused bits.
+- Every mask of a run is for the same window, which is the whole grid without `--window`. The bridge
+  refuses a window, and publishes nothing, exactly when it goes beyond the grid. Reading the option's
+  text, and the message for a refusal, are only tested.
+- Each line of output has four fields. It gives the window's size, and its hex decodes to exactly the
+  mask, which has one bit for each of the window's cells, in row order, no spare byte, and zeros in
+  its unused bits.
 - A cell is free in that line only if the library said so when it was asked about that same frame.
   So with no answer, because the library is down, late or being rebuilt, every cell is occupied.
 - In a mask marked `ok`, a cell is occupied exactly when it's within the margin of one that the
-  library called occupied, in this frame or in the last `--hold` `ok` frames before it. So other
-  frames, and answers that were dropped, have no effect on it. Any other mask has every cell
-  occupied. That each option is passed to the right place is only tested.
+  library called occupied, inside the window or not, in this frame or in the last `--hold` `ok` frames
+  before it. So other frames, and answers that were dropped, have no effect on it. Any other mask has
+  every cell occupied. That each option is passed to the right place is only tested.
 - A line is accepted exactly when it has the grid's size, one depth for each cell and its line end,
   and the frame has those depths in order. Any other line has every cell occupied, and never reaches
   the library.
 - An accepted frame is offered to the library just once, or not at all if the bridge counts the
   library as out, or the rebuild for that frame fails. If that call returns a well-formed mask in
   time, the frame is `ok`. When the library counts as out, and as ready again, is only tested.
-- Splitting the input, reading a frame, adding holds and margins, and making a mask's line never go
-  out of range or overflow.
+- Splitting the input, reading a frame, adding holds and margins, cutting out the window and making a
+  mask's line never go out of range or overflow.
 
 ## Where the proofs stop
 
@@ -140,7 +169,8 @@ The size of each mask that the library returns is checked on every call. These a
 |-|-|
 | The library's answers | test/learning.py compares them with a plain version of the rules above, and test/medians.py with worked examples. |
 | Dropouts, and the three options together | test/options.py compares them with a plain version, also through crashes, failed rebuilds and stalls. test/worked.py has examples, and test/library.sh tries every 3x3 frame for a freed person. |
-| 30 frames a second at 640x480, and memory that doesn't grow with the hold | slow/rate.py, which is run by hand, times the costliest frames. test/costs.py checks that large values take no more time or memory than small ones. |
+| A window's text, and windows with the other options | src/window.tests and src/main.tests try malformed ones. test/windows.py compares masks with the plain version, also through crashes and stalls, and test/worked.py has examples. |
+| 30 frames a second at 640x480, and memory that doesn't grow with the hold | slow/rate.py, which is run by hand, times the costliest frames. test/costs.py checks that large values take no more time or memory than small ones, and that a window adds little time. |
 | The library's use of memory | test/library.sh runs it under sanitizers, with damaged files and failed allocations, and checks its SHA-256. |
 | Carrying on after a crash | test/crashes.py kills the real library under the built program, even again and again in one rebuild. |
 | That a crash never changes an `ok` mask | test/contents.py changes what the file holds at random. A rebuild compares its SHA-256 with the start's. |
