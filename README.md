@@ -129,37 +129,38 @@ So someone just outside it has a margin that reaches in, and a patch doesn't end
 
 These hold for any input, whatever the library answers, and if it doesn't answer at all.
 
-- The nth line of output has the number n, and is the mask for the nth line of input. If the bridge
-  reaches the end of its input and exits with 0, every line has had exactly one mask, even a last
-  one that was cut off. Apart from `--help`, nothing else goes to standard output.
-- Every mask of a run is for the same window, which is the whole grid without `--window`. The bridge
-  refuses a window, and publishes nothing, exactly when it goes beyond the grid. Reading the option's
-  text, and the message for a refusal, are only tested.
-- Each line of output has four fields. It gives the window's size, and its hex decodes to exactly the
-  mask, which has one bit for each of the window's cells, in row order, no spare byte, and zeros in
-  its unused bits.
-- A cell is free in that line only if the library said so when it was asked about that same frame.
-  So with no answer, because the library is down, late or being rebuilt, every cell is occupied.
-- In a mask marked `ok`, a cell is occupied exactly when it's within the margin of one that the
-  library called occupied, inside the window or not, in this frame or in the last `--hold` `ok` frames
-  before it. So other frames, and answers that were dropped, have no effect on it. Any other mask has
-  every cell occupied. That each option is passed to the right place is only tested.
-- A line is accepted exactly when it has the grid's size, one depth for each cell and its line end,
-  and the frame has those depths in order. Any other line has every cell occupied, and never reaches
-  the library.
-- An accepted frame is offered to the library just once, or not at all if the bridge counts the
-  library as out, or the rebuild for that frame fails. If that call returns a well-formed mask in
-  time, the frame is `ok`. When the library counts as out, and as ready again, is only tested.
-- Splitting the input, reading a frame, adding holds and margins, cutting out the window and making a
-  mask's line never go out of range or overflow.
+- **Each frame gets its own mask.** The nth line of output has the number n, and is for the nth line
+  of input. If the bridge reads all of its input and exits with 0, every line has had exactly one
+  mask, even a last one that was cut off. Apart from `--help`, nothing else goes to standard output.
+- **A cell is free only if the library said so about that same frame.** So with no answer from the
+  library, every cell is occupied. It's the same in every mask that isn't marked `ok`.
+- **An `ok` mask is the library's answer with its holds and margins, and nothing more.** A cell is
+  occupied exactly when it's within the margin of one that the library called occupied, in this frame
+  or in the last `--hold` `ok` frames before it. That other cell may be outside the window.
+- **Every mask of a run covers just the window,** which is the whole grid without `--window`. A window
+  is refused, and nothing is published, exactly when it goes beyond the grid.
+- **Each line of output is well formed.** It has four fields, and gives the window's size. Its mask
+  has one bit for each of the window's cells, in row order, with no spare byte. Unused bits are 0.
+- **A bad frame never reaches the library,** and has every cell occupied. A frame is good exactly when
+  it has the grid's size, a depth from 0 to 65535 for each cell, and its line end.
+- **A good frame goes to the library with its depths in order,** unless the bridge counts the library
+  as out, or the rebuild for that frame fails. If a well-formed mask comes back before the bridge
+  stops waiting, the frame is `ok`.
+- **Nothing goes out of range or overflows** in splitting the input, reading a frame, adding holds and
+  margins, cutting out the window or making a mask's line.
 
 ## Where the proofs stop
 
 - **At the library.** Nothing is proved about the C code, including that it reports the right grid,
   puts cells in row order and frees only dropouts and those that match the background. The proofs
   trust Stet's runtime to give each call its own answer, and to rebuild the model after a crash.
-- **At time and memory.** They don't say how soon a mask is published, or that the bridge keeps
-  running. A line may be of any length, so one that never ends would use up its memory.
+- **At the deadline and outages.** It's only tested that the bridge stops waiting at the deadline and
+  drops the overdue answer, and when it counts the library as out, or as ready again.
+- **At time and memory.** The proofs don't say how old a mask is when it's published, even an `ok`
+  one, or that the bridge keeps running. A line that never ends would use up its memory.
+- **At joining the parts.** It's only tested that the options are read correctly, that they and the
+  grid's size are passed to the right places, and that no frame is handled twice. Error messages
+  and exit codes aren't proved either.
 
 ## What's only checked or tested
 
