@@ -57,3 +57,64 @@ README.md or NOTES.md names each of these gaps, apart from the last. All were se
 6. **Racks are published as free,** so the planner needs its own map of them.
 7. **A background file in /dev/shm is refused,** with exit code 2 and a message from the sandbox. One
    given as `<(zcat floor.gz)` is reported missing. Should they work, or should README.md say so?
+
+## 2027-01-07, a second look, at f2a8461
+
+The code is the same as above. Two more bugs. No `ok` mask differed from what the rules give for its
+frame, but the first bug publishes some seconds late.
+
+### What was tried
+- 200 runs, with 726,000 numbered frames, often sent in pieces, through pipes, sockets and
+  nonblocking streams. Meanwhile the library was killed, each process was paused, and the file was
+  changed or removed, at deadlines from 200us to 2s. Every frame got its own mask, and every run recovered.
+- Standard error as a pipe, a socket and a terminal, read slowly or not at all, while rebuilds failed.
+- 15 signals to the library and its supervisor, a rebuild with no file descriptors left, 11 odd things
+  in the file's place, every ASCII character in its name, one core, and 200 s with no frames.
+- Backgrounds of up to 1,800 scans (2.6 GB), and a hung library at 1920x1080. Snakes, stripes and
+  checkerboards of missing readings at 640x480, against a plain flood fill. With every option at its
+  largest, those ran at 44 a second or more. A dropout and a hold of exactly 65535.
+
+### Bugs, worst first
+1. **While rebuilds fail, a slow terminal on standard error stops the masks, and then `ok` ones are old.**
+   - Input: a 640x480 background of 5 scans, 30 frames a second and the default options. The masks go
+     to a pipe that's read at once. Standard error is a pseudo-terminal whose other end isn't read for
+     10 s, as under a stalled ssh session. As that begins, move the file away and kill the library with
+     SIGKILL. Put the file back 2 s later.
+   - Right answer: `down` at once for each frame in those 2 s, and then fresh `ok` masks. Rule 8 says
+     that frames don't pile up, and README.md says "Nor do rebuilds that keep failing hold them up".
+     That's what happens if standard error is an unread pipe, where no mask was over 0.06 s old.
+   - What it did: after 17 or 18 `down` masks, it published nothing for 9.4 s, until the terminal was
+     read. Then came the backlog, with `ok` masks up to 9 s old and no warning (3 runs of 3).
+   - The terminal needn't stop. With the file away for 10 s, one that's read at 11,520 bytes a second
+     (115200 baud) held masks up for 1.7 s, again and again. At 960 bytes, `ok` masks were 21 s old.
+2. **After two crashes in comparisons, frames don't wait for a good rebuild, though none has crashed.**
+   - Input: a 640x480 background of 5 scans that never changes, with `--deadline 1m --dropout 65535`,
+     and frames with 40% of their readings missing, so that a comparison is long enough to hit. Kill
+     the library during the comparisons of two frames in a row. Standard error should show
+     "Model.compare failed" twice, and no "wait_until_idle failed". Then send five frames together.
+   - Right answer: all five are `ok`, after a rebuild of 0.15 s, as they are after one such crash.
+     Rule 11's only exception is "while rebuilds keep crashing", and README.md's is "if rebuilds keep
+     failing or crashing". Here every rebuild succeeded. NOTES.md's "two failures in a row, counting a
+     crash as one" could be read to allow it, but that line is about a rebuild that fails.
+   - What it did: all five were `down` within 0.05 s (3 runs of 3). One frame alone is `ok`. This is
+     near the first review's bug 1, but that needs crashed rebuilds, and here four of the frames do
+     have another behind them.
+
+### For the owner to decide
+These are in addition to the seven above, and all were seen in this review.
+1. **A planner that pauses gets old `ok` masks.** After it stopped reading for 5 s, all 300 masks were
+   `ok`, up to 5 s old. Should a frame that has waited that long be `late`?
+2. **A restart forgets every hold,** and a restart is the only way to take up a new background. With
+   `--hold 5`, someone seen in the last frame before it was free in the first after it, which missed
+   them. README.md says that holds "outlast any crash or outage". Should it warn of this?
+3. **A changed file gives no warning until the next crash,** which may be days later. Then every frame
+   is `down` until someone steps in. Saving the same scans with other line ends was enough.
+4. **A plain `kill` doesn't end the library,** which ignores SIGTERM, SIGINT and SIGHUP. NOTES.md says
+   of a hung one that "killing its process starts a rebuild". Should it say `kill -9`?
+5. **Failing rebuilds flood standard error,** with a stack trace for each try. That was 25 KB a second
+   at 30 frames a second, or 2 GB a day. The reason has stray characters in front of it, as in
+   "couldn't be reopened: ??????????the file has changed".
+6. **A long recording makes every crash a long outage.** At 640x480, frames were `late` for 0.8 s with
+   30 scans, 13 s with 300, and 75 s with 1,800, which also took 1 GB. Should README.md advise a size?
+7. **A background with no readings at all loads with no warning,** as if the camera was covered while
+   it was recorded. Every mask is then `ok` with every cell occupied.
