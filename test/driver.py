@@ -3,6 +3,7 @@ import glob
 import os
 import signal
 import subprocess
+import threading
 import time
 
 
@@ -65,13 +66,18 @@ def run_tests(names):
 
 
 class Bridge:
-    def __init__(self, *arguments, deadline="1m", **settings):
-        """With a deadline of None, the program uses its default. The settings are for Popen."""
+    def __init__(self, *arguments, deadline="1m", time_limit=None, **settings):
+        """With a deadline of None, the program uses its default. It's killed after any time limit,
+        so that a test fails and doesn't hang. The settings are for Popen."""
         self.received = 0
         options = ["--deadline", deadline] if deadline else []
         self.process = subprocess.Popen(
             [os.environ["PROGRAM"], *options, *arguments],
             stdin=subprocess.PIPE, stdout=subprocess.PIPE, text=True, **settings)
+        if time_limit:
+            killer = threading.Timer(time_limit, self.process.kill)
+            killer.daemon = True
+            killer.start()
 
     def __enter__(self):
         return self

@@ -3,11 +3,21 @@
 planner can't tell."""
 import os
 import pty
+import random
 import select
+import socket
+import termios
+import threading
 import time
+import tty
 
 from camera import expect_no_backlog
-from driver import run_tests
+from driver import Bridge, link, overwrite, run_tests, save
+
+FLOOR, PERSON = "2x1 3000 3000\n", "2x1 1250 3000\n"
+
+# A mask of this size takes a few milliseconds, and the runtime would wait 250 for standard error.
+SLOWEST = 0.2
 
 
 def test_a_terminal_that_nobody_reads_for_10_seconds_while_rebuilds_fail():
@@ -23,6 +33,111 @@ def test_a_terminal_that_nobody_reads_for_10_seconds_while_rebuilds_fail():
             os.read(screen, 65536)
 
     expect_no_backlog(outage, {"down"}, scan_count=5, stderr=terminal)
+
+
+def fill(reader, writer, room):
+    """Fills a stream, and then reads `room` bytes of it. Returns the end to write to, as do the
+    kinds of stream below."""
+    os.set_blocking(writer, False)
+    while select.select([], [writer], [], 0.05)[1]:
+        try:
+            os.write(writer, b"." * 100)
+        except BlockingIOError:
+            pass
+    os.set_blocking(writer, True)
+    os.read(reader, room)
+    return writer
+
+
+def pipe(room):
+    return fill(*os.pipe(), room)
+
+
+def unix_socket(room):
+    return fill(*(end.detach() for end in socket.socketpair()), room)
+
+
+def terminal(room):
+    return fill(*pty.openpty(), room)
+
+
+def terminal_that_cant_be_opened_again(room):
+    """Like another user's, as after `su`, a terminal's master side can't be made nonblocking."""
+    master, slave = pty.openpty()
+    tty.setraw(slave)
+    return fill(slave, master, room)
+
+
+def terminal_after_ctrl_s(_room):
+    _, slave = pty.openpty()
+    termios.tcflow(slave, termios.TCOOFF)
+    return slave
+
+
+def slow_terminal(room):
+    def read_at_9600_baud():
+        while os.read(reader, 96):
+            time.sleep(0.1)
+
+    reader, writer = pty.openpty()
+    fill(reader, writer, room)
+    threading.Thread(target=read_at_9600_baud, daemon=True).start()
+    return writer
+
+
+def closed_pipe(_room):
+    reader, writer = os.pipe()
+    os.close(reader)
+    return writer
+
+
+def full_disk(_room):
+    return os.open("/dev/full", os.O_WRONLY)
+
+
+# What may happen to the file before a crash, and the mask that follows.
+TROUBLES = [
+    (lambda: None, "ok 2x1 80"),
+    (lambda: save("floor", FLOOR), "ok 2x1 80"),
+    (lambda: link("name", "other"), "ok 2x1 80"),
+    (lambda: os.remove("floor"), "down 2x1 c0"),
+    (lambda: save("floor", PERSON), "down 2x1 c0"),
+    (lambda: overwrite("floor", ""), "down 2x1 c0"),
+]
+
+
+def slowest_mask(rng, stderr):
+    """Checks every mask through more outages than any stream has room to tell of."""
+    def time_mask(expected):
+        sent = time.monotonic()
+        bridge.expect(PERSON, expected)
+        times.append(time.monotonic() - sent)
+
+    times = []
+    save("floor", FLOOR)
+    save("other", FLOOR)
+    link("name", "floor")
+    with Bridge("name", stderr=stderr, time_limit=30) as bridge:
+        time_mask("ok 2x1 80")
+        for trouble, expected in rng.choices(TROUBLES, k=80):
+            trouble()
+            bridge.crash_library()
+            time_mask(expected)
+            save("floor", FLOOR)
+            link("name", "floor")
+            time_mask("ok 2x1 80")
+
+    return max(times)
+
+
+def test_no_standard_error_delays_or_changes_a_mask():
+    """A busy machine can hold up any one run, but a wait for standard error would show in all."""
+    rng = random.Random(1)
+    for stream in (pipe, unix_socket, terminal, terminal_that_cant_be_opened_again,
+                   terminal_after_ctrl_s, slow_terminal, closed_pipe, full_disk):
+        for room in (0, rng.randint(2000, 4000)):
+            times = (slowest_mask(rng, stream(room)) for _ in range(5))
+            assert any(slowest < SLOWEST for slowest in times), (stream.__name__, room)
 
 
 run_tests(globals())
