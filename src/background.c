@@ -16,7 +16,11 @@
 // just once, and only a new process has to read it again.
 static floorbg_model *_Atomic first_model;
 
-static atomic_bool has_refused_rebuild;
+// Calls run on several threads, so without this, `wait_until_idle` could overtake a comparison.
+static pthread_mutex_t busy = PTHREAD_MUTEX_INITIALIZER;
+
+// This process's latest rebuild, until it has compared a frame. `busy` guards it.
+static RebuildOrNone latest_rebuild;
 
 static bool leads_elsewhere(const char *name, const char *real_path) {
   char now[PATH_MAX];
@@ -40,11 +44,6 @@ static FILE *open_saved_file(const char *path) {
   return file;
 }
 
-static StetOutcome fail_to_load(floorbg_status status, unsigned long line) {
-  if (line == 0) return stet_fail("%s", floorbg_message(status));
-  return stet_fail("line %lu: %s", line, floorbg_message(status));
-}
-
 static StetOutcome background_learn(Text name, uint16_t tolerance, StetOutcome ok(Learned result)) {
   char path[PATH_MAX];
   FILE *file = realpath(name.data, path) ? open_saved_file(path) : NULL;
@@ -54,7 +53,8 @@ static StetOutcome background_learn(Text name, uint16_t tolerance, StetOutcome o
   unsigned long line;
   floorbg_status status = floorbg_load(file, tolerance, NULL, &model, &line);
   fclose(file);
-  if (status != FLOORBG_OK) return fail_to_load(status, line);
+  if (status != FLOORBG_OK && line == 0) return stet_fail("%s", floorbg_message(status));
+  if (status != FLOORBG_OK) return stet_fail("line %lu: %s", line, floorbg_message(status));
 
   Learned learned = {
     .name = name,
@@ -66,48 +66,62 @@ static StetOutcome background_learn(Text name, uint16_t tolerance, StetOutcome o
   return ok(learned);
 }
 
-// Learned's type guarantees the size of its digest.
+// The reason is a constant, since it outlives the call.
+static Refusal unreadable(const char *reason) {
+  return (Refusal){.kind = Refusal_unreadable, .unreadable = {reason, strlen(reason)}};
+}
+
+// Sets *model, or else returns why it can't. Learned's type guarantees the size of its digest.
+static RefusalOrNone learn_again(Learned learned, const char *path, floorbg_model **model) {
+  FILE *file = open_saved_file(path);
+  if (!file) return (RefusalOrNone){true, unreadable(strerror(errno))};
+
+  unsigned long line;
+  floorbg_status status = floorbg_load(file, learned.tolerance, learned.digest.data, model, &line);
+  fclose(file);
+
+  switch (status) {
+    case FLOORBG_OK: return (RefusalOrNone){false};
+    case FLOORBG_NO_MEMORY:
+    case FLOORBG_READ_FAILED: return (RefusalOrNone){true, unreadable(floorbg_message(status))};
+    case FLOORBG_CHANGED: return (RefusalOrNone){true, {.kind = Refusal_changed}};
+    default: return (RefusalOrNone){true, {.kind = Refusal_damaged}};
+  }
+}
+
 static StetOutcome background_Model_load(Learned learned, StetOutcome ok(Model *result)) {
   floorbg_model *model = atomic_exchange(&first_model, NULL);
   if (model) return ok((Model *)model);
 
   // This copy ends with a zero byte.
   const char *path = stet_text((const char *)learned.real_path.data, learned.real_path.size).data;
-  if (leads_elsewhere(learned.name.data, path)) {
-    fprintf(stderr, "%s now leads to another file, which isn't read until the bridge is restarted\n",
-            learned.name.data);
-  }
+  Rebuild rebuild = {
+    .refusal = learn_again(learned, path, &model),
+    .name_leads_elsewhere = leads_elsewhere(learned.name.data, path),
+  };
 
-  FILE *file = open_saved_file(path);
-  if (!file) {
-    has_refused_rebuild = true;
-    return stet_fail("%s", strerror(errno));
-  }
-
-  unsigned long line;
-  floorbg_status status = floorbg_load(file, learned.tolerance, learned.digest.data, &model, &line);
-  fclose(file);
-
-  if (status == FLOORBG_OK) return ok((Model *)model);
-  has_refused_rebuild = true;
-
-  // A file that's damaged has changed too, since it was good at the start.
-  if (status != FLOORBG_NO_MEMORY && status != FLOORBG_READ_FAILED) {
-    fprintf(stderr, "%s: the file has changed, and a restart will learn it%s\n", learned.name.data,
-            status == FLOORBG_CHANGED ? "" : " once it's mended");
-  }
-  return fail_to_load(status, line);
+  pthread_mutex_lock(&busy);
+  latest_rebuild = (RebuildOrNone){true, rebuild};
+  pthread_mutex_unlock(&busy);
+  return rebuild.refusal.is_some ? stet_fail("the rebuild was refused") : ok((Model *)model);
 }
 
-static bool background_has_refused_rebuild(void) { return has_refused_rebuild; }
+static RebuildOrNone get_latest_rebuild(void) {
+  pthread_mutex_lock(&busy);
+  RebuildOrNone rebuild = latest_rebuild;
+  pthread_mutex_unlock(&busy);
+  return rebuild;
+}
+
+static RebuildOrNone background_refused_rebuild(void) {
+  RebuildOrNone rebuild = get_latest_rebuild();
+  return rebuild.value.refusal.is_some ? rebuild : (RebuildOrNone){false};
+}
 
 static Grid background_Model_grid(Model *self) {
   const floorbg_model *model = (floorbg_model *)self;
   return (Grid){.width = floorbg_width(model), .height = floorbg_height(model)};
 }
-
-// Calls run on several threads, so without this, `wait_until_idle` could overtake a comparison.
-static pthread_mutex_t comparing = PTHREAD_MUTEX_INITIALIZER;
 
 // A Frame's type guarantees that its sides fit in 16 bits, and that it has a depth for each cell.
 static StetOutcome background_Model_compare(Model *self, Frame frame, uint16_t dropout,
@@ -116,19 +130,17 @@ static StetOutcome background_Model_compare(Model *self, Frame frame, uint16_t d
   size_t size = floorbg_mask_size(model);
   uint8_t *mask = stet_allocate(size);
 
-  pthread_mutex_lock(&comparing);
+  pthread_mutex_lock(&busy);
+  latest_rebuild.is_some = false;
   floorbg_status status =
       floorbg_compare(model, frame.grid.width, frame.grid.height, frame.depths.data, dropout, mask);
-  pthread_mutex_unlock(&comparing);
+  pthread_mutex_unlock(&busy);
   if (status == FLOORBG_WRONG_SIZE) return fail_with_WrongSize((WrongSize){});
   if (status != FLOORBG_OK) return stet_fail("%s", floorbg_message(status));
   return ok((Bytes){.data = mask, .size = size});
 }
 
 // The runtime rebuilds the model, if it has to, before it makes this call.
-static void background_Model_wait_until_idle(Model *self) {
-  pthread_mutex_lock(&comparing);
-  pthread_mutex_unlock(&comparing);
-}
+static RebuildOrNone background_Model_wait_until_idle(Model *self) { return get_latest_rebuild(); }
 
 static void background_free_Model(Model *self) { floorbg_free((floorbg_model *)self); }

@@ -15,6 +15,13 @@ pub data Learned { name: Text, real_path: List<u8>, digest: List<u8>, tolerance:
 
 pub data WrongSize {}
 
+// Why a rebuild learned nothing. A file that's `damaged` has changed too, since it was good at the
+// start.
+pub type Refusal = unreadable(Text) | changed | damaged
+
+// How a rebuild came out, and whether the file's name no longer led to `real_path`.
+pub data Rebuild { refusal: Refusal?, name_leads_elsewhere: Bool }
+
 pub port Background {
   // Depths that are no more than `tolerance` millimeters apart count as the same.
   learn(file: grants.Readable, tolerance: u16) -> Learned fails glue.LibraryError
@@ -23,9 +30,9 @@ pub port Background {
   // that same model again, and fails if the file's contents have changed.
   Model.load(learned: Learned) -> Model fails glue.LibraryError
 
-  // A call that panics doesn't say why. This returns true if the library's process has refused a
-  // rebuild, and so false if the call was lost along with an earlier process.
-  has_refused_rebuild() readonly within forever -> Bool
+  // A call that panics doesn't say why. This returns the rebuild that the library's process has
+  // just refused, and so none if the call was lost along with an earlier process.
+  refused_rebuild() readonly within forever -> Rebuild?
 
   Model.grid(self) readonly -> Grid
 
@@ -35,6 +42,7 @@ pub port Background {
     -> ok(List<u8>) | failed(WrongSize)
     guarded claim if result is :ok(bytes) { bytes.size == frame.grid.mask_size() }
 
-  // Returns once any rebuild is done, and so is any comparison whose caller stopped waiting.
-  Model.wait_until_idle(self) readonly within forever
+  // Returns once any rebuild is done, and so is any comparison whose caller stopped waiting. The
+  // result is the rebuild that made this model, until it has compared a frame.
+  Model.wait_until_idle(self) readonly within forever -> Rebuild?
 }

@@ -1,6 +1,7 @@
 // Decides what to publish for each frame. Only an answer from the library can free a cell.
 must only panic explicitly
 
+import runtime
 import tasks
 import ./background { Background, Model }
 import ./frame { Frame }
@@ -8,6 +9,7 @@ import ./grid { Grid }
 import ./health { Health, Readiness }
 import ./mask { Mask, is_mask_for, is_set }
 import ./report { Fault, Report }
+import ./trouble { Trouble }
 
 // Without this, a library that crashes as soon as it starts would take up a whole core.
 const pause_between_crashes = 10ms
@@ -15,22 +17,40 @@ const pause_between_crashes = 10ms
 // The library has until `deadline` to answer for a frame, which includes any time that it spends
 // being rebuilt. The rebuild carries on after that, and a late answer is dropped. Later frames
 // don't wait for either.
-pub type Bridge { model: Model, pub readonly grid: Grid, deadline: Duration, dropout: u16 }
+pub type Bridge {
+  model: Model,
+  file: LogLine,
+  pub readonly grid: Grid,
+  deadline: Duration,
+  dropout: u16,
+}
 
-pub fn Bridge.new(take model: Model, deadline: Duration, dropout: u16) -> Bridge {
+// `file` is the background file's name, for messages.
+pub fn Bridge.new(take model: Model, file: LogLine, deadline: Duration, dropout: u16) -> Bridge {
   grid = model.grid()
-  Bridge { model, grid, deadline, dropout }
+  Bridge { model, file, grid, deadline, dropout }
+}
+
+fn Bridge.tell(self, troubles: [Trouble]) {
+  for next in troubles { Log.line("floorbridge: {next.message(@file)}") }
 }
 
 // Says why the latest wait for the library ended in a panic.
-fn diagnose_stop() -> Readiness {
-  answer = tasks.isolated(() => Background.has_refused_rebuild()) catch tasks.StopReport(_) {
-    return :crashed
+fn Bridge.diagnose_stop(self) -> Readiness {
+  answer = tasks.isolated(() => Background.refused_rebuild()) catch tasks.StopReport(_) {
+    :ok(none)
   }
 
   match answer {
-    :ok(true) | :malformed => :failed
-    :ok(false) => :crashed
+    :ok(some(rebuild)) => {
+      @tell(trouble.shown_by(rebuild))
+      :failed
+    }
+    :ok(none) => {
+      @tell([:crashed])
+      :crashed
+    }
+    :malformed => :failed
     :timed_out | :canceled => :late
   }
 }
@@ -38,11 +58,12 @@ fn diagnose_stop() -> Readiness {
 // Waits until the library is idle, which rebuilds it if it has crashed.
 fn Bridge.try_library_once(self) -> Readiness {
   answer = tasks.isolated(() => @model.wait_until_idle()) catch tasks.StopReport(_) {
-    return diagnose_stop()
+    return @diagnose_stop()
   }
 
+  if answer is :ok(some(rebuild)) { @tell(trouble.shown_by(rebuild)) }
   match answer {
-    :ok => :ready
+    :ok(_) => :ready
     :malformed => :failed
     :timed_out | :canceled => :late
   }
@@ -51,8 +72,10 @@ fn Bridge.try_library_once(self) -> Readiness {
 // One crash doesn't show that rebuilds are failing. The library even ends its own process, to be
 // granted a file that was replaced. The runtime only sometimes starts such a rebuild again.
 fn Bridge.try_library(self) -> Readiness {
-  readiness = @try_library_once()
-  if readiness is :crashed { @try_library_once() } else { readiness }
+  var readiness = @try_library_once()
+  if readiness is :crashed { readiness = @try_library_once() }
+  if readiness is :crashed { @tell([:lost_rebuilds]) }
+  readiness
 }
 
 // Waits for the library when a frame no longer does. It runs beside the frames until it's canceled.
@@ -107,6 +130,8 @@ fn Bridge.ask_library(self, frame: Frame, wait_for_next_frame: fn()) -> Mask {
   })
 
   answer = @compare_isolated(frame, time_left) catch tasks.StopReport(_) {
+    // A mask's size is checked by a guard, which is another kind of stop.
+    @tell([if runtime.last_stop()?.kind == "Panic" { :lost_comparison } else { :wrong_mask_size }])
     Health.note_stop()
     fail Fault.down
   }

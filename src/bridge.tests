@@ -7,7 +7,8 @@ const empty_aisle = "4x3 1000 1000 1000 1000 3000 3000 3000 3000 3000 3000 3000 
 const person_in_aisle = "4x3 1000 1000 1000 1000 3000 3000 1250 3000 3000 3000 3000 2400\n"
 
 fn aisle_bridge() -> Bridge {
-  Bridge(Model.load(Background.learn(grants.readable("testdata/aisle.txt"), 50)), 1m, 0)
+  learned = Background.learn(grants.readable("testdata/aisle.txt"), 50)
+  Bridge(Model.load(learned), "aisle.txt", 1m, 0)
 }
 
 fn Bridge.line_for(self, frame: Str) -> Text {

@@ -227,6 +227,6 @@ fn main() -> u8 {
 
   // Dropping the bridge, or returning, would wait for the library to free its model, and exit with
   // 101 if it's hung. The library has nothing to save, so the program quits with the model open.
-  bridge = Bridge(model, options.deadline, options.dropout)
+  bridge = Bridge(model, "{options.background}", options.deadline, options.dropout)
   tasks.quit(tasks.cancel_when(() => run(bridge, options), () => bridge.watch()))
 }

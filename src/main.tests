@@ -1,7 +1,7 @@
 // These tests run the real main on a simulated machine, with the real library.
 import sim
 import server/scenarios { CommandResult, becomes_true, run_command, start_command }
-import ./background { Background }
+import ./background { Background, Rebuild }
 import ./frame { Frame }
 
 const empty_aisle = "4x3 1000 1000 1000 1000 3000 3000 3000 3000 3000 3000 3000 2400\n"
@@ -154,7 +154,7 @@ shared type SlowLibrary { busy_until: MonotonicTime? = none }
 SlowLibrary is Background {
   forward learn, load, grid
 
-  fn has_refused_rebuild(self) -> Background.has_refused_rebuild { :ok(false) }
+  fn refused_rebuild(self) -> Background.refused_rebuild { :ok(none) }
 
   fn compare(edit self, _model: Model, frame: Frame, _dropout: u16) -> Background.compare {
     @busy_until = Clock.monotonic() + Duration.from_ms(frame.depths[0])
@@ -164,7 +164,7 @@ SlowLibrary is Background {
 
   fn wait_until_idle(self, _model: Model) -> Background.wait_until_idle {
     if @busy_until is some(end) { Sim.delay(max((end - Clock.monotonic()).ms(), 0)) }
-    :ok
+    :ok(none)
   }
 }
 
@@ -239,13 +239,14 @@ TroubledLibrary is Background {
 
   fn wait_until_idle(self, _model: Model) -> Background.wait_until_idle {
     @suffer()
-    :ok
+    :ok(none)
   }
 
   // A panic can't be delayed, so this call, which follows each one, takes the failure's time.
-  fn has_refused_rebuild(self) -> Background.has_refused_rebuild {
+  fn refused_rebuild(self) -> Background.refused_rebuild {
     if @trouble is :fails_after(ms) | :crashes_after(ms) { Sim.delay(ms) }
-    :ok(@trouble is :fails_after(_))
+    refused = Rebuild { refusal: :changed, name_leads_elsewhere: false }
+    :ok(if @trouble is :fails_after(_) { refused } else { none })
   }
 }
 
@@ -335,7 +336,7 @@ test "one crash in a rebuild costs no frame, even with the next one waiting" wit
       process.close_input()
       expect process.wait_for_exit(1m) == 0
       expect process.stdout() == "1 ok 4x3 0000\n2 ok 4x3 0000\n"
-      expect Background.has_refused_rebuild.calls.size == 1
+      expect Background.refused_rebuild.calls.size == 1
     })
   }
 }
@@ -346,9 +347,9 @@ shared type ScriptedLibrary {}
 ScriptedLibrary is Background {
   forward learn, load, grid
 
-  fn has_refused_rebuild(self) -> Background.has_refused_rebuild { :ok(false) }
+  fn refused_rebuild(self) -> Background.refused_rebuild { :ok(none) }
 
-  fn wait_until_idle(self, _model: Model) -> Background.wait_until_idle { :ok }
+  fn wait_until_idle(self, _model: Model) -> Background.wait_until_idle { :ok(none) }
 
   fn compare(self, _model: Model, frame: Frame, _dropout: u16) -> Background.compare {
     Sim.delay(Int(frame.depths[0]))
@@ -356,6 +357,7 @@ ScriptedLibrary is Background {
       1 => :ok([0, 0])
       2 => :ok([0x80, 0])
       3 => :ok([0x80, 1])
+      5 => :ok([0x80])
       else => panic("the library crashed")
     }
   }
@@ -388,6 +390,21 @@ test "an answer that's overdue, malformed or lost counts for nothing" (steps: [S
         scenarios.wait(1s)
         expect process.stdout() == expected
       }
+    })
+  }
+}
+
+test "standard error says why a comparison was lost" with scenarios {
+  (script, message): (Int, Str) = each(
+    (4, "the library crashed or ran out of memory while it compared a frame"),
+    (5, "the library gave a mask of the wrong size"),
+  )
+
+  with Background = ScriptedLibrary {} {
+    with_tool(() => {
+      sim.allow_panics(1)
+      expect run_command(aisle, input: "4x3 1 1 1 1 1 1 1 1 1 1 1 {script}\n")
+        == CommandResult { stdout: "1 down 4x3 fff0\n", stderr: "floorbridge: {message}\n" }
     })
   }
 }

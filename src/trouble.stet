@@ -1,0 +1,42 @@
+// What standard error is told while the library is out.
+must only panic explicitly
+
+import system
+import ./background { Rebuild, Refusal }
+
+pub type Trouble =
+  | crashed
+  | lost_comparison
+  | wrong_mask_size
+  | lost_rebuilds
+  | name_leads_elsewhere
+  | refused(Refusal)
+
+// Only a crash calls for a rebuild, and one between two frames shows in no other way.
+pub fn shown_by(rebuild: Rebuild) -> List<Trouble> {
+  var troubles: List<Trouble> = [:crashed]
+  if rebuild.name_leads_elsewhere { troubles.push(:name_leads_elsewhere) }
+  if rebuild.refusal is some(refusal) { troubles.push(:refused(refusal)) }
+  troubles
+}
+
+fn explain(refusal: Refusal) -> LogLine {
+  match refusal {
+    :unreadable(reason) => system.unquoted_line(reason)
+    :changed => "the file has changed, and a restart will learn it"
+    :damaged => "the file has changed, and a restart will learn it once it's mended"
+  }
+}
+
+// `file` is the background file's name.
+pub fn Trouble.message(self, file: LogLine) -> LogLine {
+  match self {
+    :crashed => "the library crashed"
+    :lost_comparison => "the library crashed or ran out of memory while it compared a frame"
+    :wrong_mask_size => "the library gave a mask of the wrong size"
+    :lost_rebuilds => "the library's process keeps ending while it's being rebuilt"
+    :name_leads_elsewhere =>
+      "{file} now leads to another file, which isn't read until the bridge is restarted"
+    :refused(refusal) => "the library can't be rebuilt: {file}: {explain(refusal)}"
+  }
+}
