@@ -23,6 +23,7 @@ None.
     rebuilds keep crashing, a frame with another behind it needn't wait out its deadline.
 12. A window that covers the whole grid gives the same answers as none.
 13. Every mask of a run has the window's size, and no cell outside the window is published.
+14. Nothing about standard error delays or changes a mask.
 
 ## Other rules that a user would notice
 - A rack that stands where it always does is published as free. The planner has its own map of them.
@@ -46,6 +47,10 @@ None.
 - A library that hangs is never killed by the bridge. Killing its process starts a rebuild.
 - The library's process has a supervisor as its parent. If that's killed, there can be no rebuild,
   and the bridge exits with 101.
+- Messages wait for a slow standard error, but only the latest 100, and for only 1 s at the exit.
+- Once the options have been read, the runtime's own messages are discarded, since it would wait for
+  standard error. So a crash's signal isn't named, and a killed supervisor or a panic in the bridge
+  itself exits with 101 and no message.
 - A frame's deadline starts once the bridge has read it, so time spent waiting its turn doesn't count.
 - No frame is skipped. If frames come faster than they're answered, they wait their turn, and the
   planner can tell a mask's age only by its frame number.

@@ -8,6 +8,7 @@ import ./frame { Frame }
 import ./grid { Grid }
 import ./health { Health, Readiness }
 import ./mask { Mask, is_mask_for, is_set }
+import ./messages
 import ./report { Fault, Report }
 import ./trouble { Trouble }
 
@@ -32,7 +33,7 @@ pub fn Bridge.new(take model: Model, file: LogLine, deadline: Duration, dropout:
 }
 
 fn Bridge.tell(self, troubles: [Trouble]) {
-  for next in troubles { Log.line("floorbridge: {next.message(@file)}") }
+  for next in troubles { messages.say(next.message(@file)) }
 }
 
 // Says why the latest wait for the library ended in a panic.

@@ -17,8 +17,6 @@ pub shared port Health = History {
   try_again,
 }
 
-default Health = History {}
-
 // How many calls in a row have been stopped. The first may have been a crash, which the next call
 // will mend, so it takes two to know that rebuilds are failing. They're `crashing` if the latest
 // was lost with its process, and not refused.
@@ -31,6 +29,8 @@ pub type Readiness = ready | failed | crashed | late
 type Check = idle | overdue | retrying
 
 pub type History { stops: Stops = :zero, check: Check = :idle }
+
+pub fn History.new() -> History { History {} }
 
 // What a frame gets in place of an answer, or none if the library should be asked.
 pub fn History.fault(self) -> Fault? {

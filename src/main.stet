@@ -3,6 +3,7 @@
 //
 // Reads depth frames from standard input, and publishes a mask for each on standard output.
 import cli
+import glue
 import grants
 import io
 import reopen
@@ -12,8 +13,10 @@ import ./background { Background, Model }
 import ./bridge { Bridge }
 import ./clearance { Clearance }
 import ./frame { Frame }
+import ./health { Health, History }
 import ./lines { lines_of, read_line, wait_for_line }
 import ./mask { is_mask_for, is_set }
+import ./messages { Writer }
 import ./report { Report, read_published }
 import ./window { Window }
 
@@ -48,9 +51,15 @@ Options is cli.Cli {
 
 type Failure = read_failed(io.Error) | write_failed(io.Error)
 
+// The runtime's own exit code for a panic.
+const crashed: u8 = 101
+
 // After a crash, the model's next use starts a new library and loads the file again.
 fn load_model(options: Options) -> Model {
-  learned = Background.learn(grants.readable(options.background.path()), options.tolerance)
+  learned = tasks.isolated(() => {
+    Background.learn(grants.readable(options.background.path()), options.tolerance)
+  })
+
   reopen.after_crash(() => Model.load(learned))
 }
 
@@ -205,14 +214,14 @@ fn run(bridge: Bridge, options: Options) -> u8 {
   window = options.window else Window.whole(bridge.grid)
   if not window.fits(bridge.grid) {
     message = "--window {window} isn't inside the {bridge.grid} grid"
-    return io.report(2, "floorbridge: {system.unquoted_line(message)}")
+    return messages.report(2, system.unquoted_line(message))
   }
 
   var input = io.stdin(), clearance = Clearance(bridge.grid, options.hold, options.margin)
   publish_frames(bridge, edit clearance, window, edit input) catch failure {
     return match failure {
-      :read_failed(e) => io.report(2, "floorbridge: {e}")
-      :write_failed(e) => io.report(3, "floorbridge: a mask wasn't published: {e}")
+      :read_failed(e) => messages.report(2, "{e}")
+      :write_failed(e) => messages.report(3, "a mask wasn't published: {e}")
     }
   }
 
@@ -220,13 +229,25 @@ fn run(bridge: Bridge, options: Options) -> u8 {
 }
 
 fn main() -> u8 {
+  // Nothing but `messages` can reach standard error once it has been taken over.
+  claim never uses Log except [cli.read, cli.report, Writer.write_all]
+
   options = cli.read<Options>("floorbridge") catch e { return cli.report(e) }
-  model = load_model(options) catch e {
-    return io.report(2, "floorbridge: {options.background}: {system.unquoted_line(e.message)}")
+  writer = messages.take_over_stderr()
+  file: LogLine = "{options.background}"
+  model = load_model(options) catch failure {
+    writer.run_and_quit(() => match failure {
+      glue.LibraryError(e) => messages.report(2, "{file}: {system.unquoted_line(e.message)}")
+      tasks.StopReport(_) => messages.report(crashed, "the library crashed while it loaded {file}")
+    })
   }
 
   // Dropping the bridge, or returning, would wait for the library to free its model, and exit with
   // 101 if it's hung. The library has nothing to save, so the program quits with the model open.
-  bridge = Bridge(model, "{options.background}", options.deadline, options.dropout)
-  tasks.quit(tasks.cancel_when(() => run(bridge, options), () => bridge.watch()))
+  bridge = Bridge(model, file, options.deadline, options.dropout)
+  writer.run_and_quit(() => {
+    with Health = History() {
+      tasks.cancel_when(() => run(bridge, options), () => bridge.watch())
+    }
+  })
 }

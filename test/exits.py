@@ -2,6 +2,7 @@
 """Ends the built program while its library is hung or lost, and checks how soon and how it exits."""
 import os
 import signal
+import subprocess
 
 from driver import Bridge, has_ended, run_tests, save, stall_rebuilds, wait_until
 
@@ -51,6 +52,16 @@ def test_a_planner_that_goes_away_exits_with_3():
         wait_until(lambda: has_ended(library))
     finally:
         bridge.process.kill()
+
+
+def test_a_crash_in_the_first_load_exits_with_101_and_says_so():
+    os.mkfifo("pipe")
+    bridge = Bridge("pipe", stderr=subprocess.PIPE, time_limit=60)
+    with open("pipe", "w"):  # This returns once the library has opened its end.
+        bridge.crash_library()
+    output = bridge.process.communicate(timeout=PROMPTLY)
+    assert output == ("", "floorbridge: the library crashed while it loaded pipe\n"), output
+    assert bridge.process.returncode == 101
 
 
 def test_losing_the_supervisor_exits_with_101_and_frees_no_cell():

@@ -1,6 +1,7 @@
 #!/usr/bin/env python3
 """Gives the built program a standard error that can't take its messages, and checks that the
 planner can't tell."""
+import ctypes
 import os
 import pty
 import random
@@ -9,7 +10,6 @@ import socket
 import termios
 import threading
 import time
-import tty
 
 from camera import expect_no_backlog
 from driver import Bridge, link, overwrite, run_tests, save
@@ -18,6 +18,8 @@ FLOOR, PERSON = "2x1 3000 3000\n", "2x1 1250 3000\n"
 
 # A mask of this size takes a few milliseconds, and the runtime would wait 250 for standard error.
 SLOWEST = 0.2
+
+PR_CAPBSET_DROP, CAP_DAC_OVERRIDE = 24, 1
 
 
 def test_a_terminal_that_nobody_reads_for_10_seconds_while_rebuilds_fail():
@@ -62,10 +64,11 @@ def terminal(room):
 
 
 def terminal_that_cant_be_opened_again(room):
-    """Like another user's, as after `su`, a terminal's master side can't be made nonblocking."""
-    master, slave = pty.openpty()
-    tty.setraw(slave)
-    return fill(slave, master, room)
+    """Like another user's after `su`, this one can't be made nonblocking."""
+    writer = terminal(room)
+    os.fchmod(writer, 0)
+    ctypes.CDLL(None).prctl(PR_CAPBSET_DROP, CAP_DAC_OVERRIDE)  # Root could still open it.
+    return writer
 
 
 def terminal_after_ctrl_s(_room):

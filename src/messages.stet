@@ -1,0 +1,85 @@
+// Keeps standard error away from the thread that makes the masks, so that none ever waits for it. A
+// task wouldn't do, since a write to another user's terminal, or to a file, can block its thread.
+must only panic explicitly
+
+import cores
+import exec
+import net
+import tasks
+import unix
+
+// Beyond this many, the oldest is dropped, since the latest says what's wrong now.
+const max_unwritten = 100
+
+// How long the program's exit waits for standard error to take the last messages.
+const time_to_finish = 1s
+
+const changed = tasks.Notify.new()
+
+pub locked port Outbox = Mailbox { add, take_next, note_written, is_done }
+
+default Outbox = Mailbox {}
+
+pub type Mailbox { unwritten: Deque<Text> = Deque(), is_writing: Bool = false }
+
+pub fn Mailbox.add(edit self, take line: Text) {
+  if @unwritten.size >= max_unwritten { _ = @unwritten.pop_front() }
+  @unwritten.push_back(line)
+  changed.wake_all()
+}
+
+pub fn Mailbox.take_next(edit self) -> Text? {
+  line = try @unwritten.pop_front()
+  @is_writing = true
+  line
+}
+
+pub fn Mailbox.note_written(edit self) {
+  @is_writing = false
+  changed.wake_all()
+}
+
+pub fn Mailbox.is_done(self) -> Bool { @unwritten.is_empty() and not @is_writing }
+
+// Leaves a line for the Writer, and never waits.
+pub fn say(message: LogLine) { Outbox.add("floorbridge: {message}\n") }
+
+// Like `io.report`.
+pub fn report(exit_code: u8, message: LogLine) -> u8 {
+  claim result == exit_code
+
+  say(message)
+  exit_code
+}
+
+// `stream` is none if standard error couldn't be taken over, as on a simulated machine.
+pub type Writer { stream: net.ConnId? }
+
+// For each crash and each failed rebuild, the runtime writes to standard error on the thread that
+// called the library, and waits for it. Closing one handle to the stream sends all of that, and
+// `Log` too, to /dev/null, while a handle that was opened before still works.
+pub fn take_over_stderr() -> Writer {
+  :ok(kept) = Exec.standard_stream(:error) else return Writer { stream: none }
+  if Exec.standard_stream(:error) is :ok(other) { Net.close(other.into_owner()) }
+  Writer { stream: kept }
+}
+
+// A write that fails is ignored, since there's nowhere left to report it.
+pub fn Writer.write_all(self) {
+  while changed.wait_for_item(() => Outbox.take_next()) is :ok(line) {
+    if @stream is some(stream) { _ = Net.write(stream, line) } else { _ = Stderr.write(line) }
+    Outbox.note_written()
+  }
+}
+
+fn quit(exit_code: u8) -> never {
+  _ = changed.wait_until(time_to_finish, () => Outbox.is_done())
+  tasks.quit(exit_code)
+}
+
+// Runs `program` on another thread, since the stream can't leave this one, and writes messages
+// meanwhile. Then it quits with that exit code.
+pub fn Writer.run_and_quit(self, program: concurrent fn() -> u8) -> never {
+  _ = tasks.all(() => cores.each(2, core => if core == 1 { quit(program()) }), () => @write_all())
+  panic("the program has quit")
+}
