@@ -306,6 +306,10 @@ test "frames don't pile up behind a library that's out" (
           or is_during_outage and line == "{index + 1} late 4x3 fff0"
           or is_during_outage and trouble is not :hangs and line == "{index + 1} down 4x3 fff0"
       }
+
+      // However long the outage is, nothing is said twice.
+      log = process.stderr()
+      expect log.lines().all(line => log.lines().count(other => other == line) == 1)
     })
   }
 }

@@ -1,8 +1,9 @@
 #!/usr/bin/env python3
 """Makes the real library's rebuilds fail, and checks all that goes to standard error."""
 import os
+import random
 
-from driver import Bridge, run_tests, save
+from driver import Bridge, link, overwrite, run_tests, save
 
 FLOOR, PERSON = "2x1 3000 3000\n", "2x1 1250 3000\n"
 OK, DOWN = "ok 2x1 80", "down 2x1 c0"
@@ -11,6 +12,10 @@ CRASHED = "floorbridge: the library crashed"
 REFUSED = "floorbridge: the library can't be rebuilt: floor: "
 MISSING = REFUSED + "No such file or directory"
 CHANGED = REFUSED + "the file has changed, and a restart will learn it"
+DAMAGED = CHANGED + " once it's mended"
+UNREADABLE = REFUSED + "the file can't be read"
+ELSEWHERE = ("floorbridge: floor now leads to another file, "
+             "which isn't read until the bridge is restarted")
 
 
 def read_log():
@@ -31,6 +36,57 @@ def test_300_frames_with_the_file_missing_or_changed_give_the_reason_once():
             bridge.expect(PERSON, OK)
 
         assert read_log() == [CRASHED, reason], f"{len(read_log())} lines: {read_log()[:4]}"
+
+
+def change_file(rng):
+    """Returns why a rebuild would now be refused, or None if the old contents are back."""
+    contents = {None: FLOOR, CHANGED: f"2x1 1 {rng.randrange(9999)}\n", DAMAGED: FLOOR[:-1]}
+    reason = rng.choice([None, MISSING, UNREADABLE, CHANGED, CHANGED, DAMAGED, DAMAGED])
+    if os.path.isdir("saved"):
+        os.rmdir("saved")
+    if reason in contents:
+        rng.choice([save, overwrite])("saved", contents[reason])
+    elif os.path.exists("saved"):
+        os.remove("saved")
+    if reason == UNREADABLE:
+        os.mkdir("saved")
+    return reason
+
+
+def check_history(rng):
+    save("saved", FLOOR)
+    save("other", FLOOR)
+    link("floor", "saved")
+    outages = []
+    with open("log", "w") as log, Bridge("floor", stderr=log) as bridge:
+        bridge.expect(PERSON, OK)
+        for _ in range(5):
+            name_leads_to = rng.choice(["saved", "other"])
+            link("floor", name_leads_to)
+            lines = [CRASHED] + [ELSEWHERE] * (name_leads_to == "other")
+            bridge.crash_library()
+
+            given = set()  # The reasons that have been given, and still stand.
+            while reason := change_file(rng):
+                stays_changed = given | {reason} <= {CHANGED, DAMAGED}
+                lines += [reason] * (reason not in given)
+                given = given | {reason} if stays_changed else {reason}
+                for _ in range(rng.randint(1, 5)):
+                    if rng.random() < 0.1:  # This starts no new outage.
+                        bridge.expect(PERSON, DOWN)
+                        bridge.crash_library()
+                    bridge.expect(PERSON, DOWN)
+
+            bridge.expect(PERSON, OK)
+            outages.append(lines)
+
+    assert read_log() == sum(outages, []), f"expected {outages}, but got {read_log()}"
+
+
+def test_the_log_has_each_outage_and_each_change_of_reason_and_nothing_more():
+    rng = random.Random(1)
+    for _ in range(40):
+        check_history(rng)
 
 
 run_tests(globals())
