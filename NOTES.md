@@ -47,6 +47,10 @@ None.
 - A library that hangs is never killed by the bridge. Killing its process starts a rebuild.
 - The library's process has a supervisor as its parent. If that's killed, there can be no rebuild,
   and the bridge exits with 101.
+- Standard error gets each of the library's troubles once in an outage, which lasts until it next
+  answers for a frame. The reason for failing rebuilds is given again when it changes. But a file
+  that stays changed gets two lines at most, one for when it's whole and one for when it's damaged.
+- A crash between frames is told once the rebuild that follows has ended.
 - Messages wait for a slow standard error, but only the latest 100, and for only 1 s at the exit.
 - Once the options have been read, the runtime's own messages are discarded, since it would wait for
   standard error. So a crash's signal isn't named, and a killed supervisor or a panic in the bridge

@@ -10,7 +10,7 @@ import ./health { Health, Readiness }
 import ./mask { Mask, is_mask_for, is_set }
 import ./messages
 import ./report { Fault, Report }
-import ./trouble { Trouble }
+import ./trouble { Outage, Trouble }
 
 // Without this, a library that crashes as soon as it starts would take up a whole core.
 const pause_between_crashes = 10ms
@@ -33,7 +33,9 @@ pub fn Bridge.new(take model: Model, file: LogLine, deadline: Duration, dropout:
 }
 
 fn Bridge.tell(self, troubles: [Trouble]) {
-  for next in troubles { messages.say(next.message(@file)) }
+  for next in troubles {
+    if Outage.note(next) { messages.say(next.message(@file)) }
+  }
 }
 
 // Says why the latest wait for the library ended in a panic.
@@ -62,7 +64,11 @@ fn Bridge.try_library_once(self) -> Readiness {
     return @diagnose_stop()
   }
 
-  if answer is :ok(some(rebuild)) { @tell(trouble.shown_by(rebuild)) }
+  if answer is :ok(some(rebuild)) {
+    @tell(trouble.shown_by(rebuild))
+    Outage.note_rebuilt()
+  }
+
   match answer {
     :ok(_) => :ready
     :malformed => :failed
@@ -137,7 +143,13 @@ fn Bridge.ask_library(self, frame: Frame, wait_for_next_frame: fn()) -> Mask {
     fail Fault.down
   }
 
-  if answer is :timed_out | :canceled { Health.note_late() } else { Health.note_ready() }
+  if answer is :timed_out | :canceled {
+    Health.note_late()
+  } else {
+    Health.note_ready()
+    Outage.end()
+  }
+
   match answer {
     :ok(bytes) => Mask.of(@grid, bytes) else fail Fault.bad_answer
     :failed(_) => fail Fault.wrong_size

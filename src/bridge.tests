@@ -6,7 +6,7 @@ import ./background { Background, WrongSize }
 const empty_aisle = "4x3 1000 1000 1000 1000 3000 3000 3000 3000 3000 3000 3000 2400\n"
 const person_in_aisle = "4x3 1000 1000 1000 1000 3000 3000 1250 3000 3000 3000 3000 2400\n"
 
-with Health = health.History()
+with Health = health.History(), Outage = trouble.Told()
 
 fn aisle_bridge() -> Bridge {
   learned = Background.learn(grants.readable("testdata/aisle.txt"), 50)

@@ -18,6 +18,7 @@ import ./lines { lines_of, read_line, wait_for_line }
 import ./mask { is_mask_for, is_set }
 import ./messages { Writer }
 import ./report { Report, read_published }
+import ./trouble { Outage, Told }
 import ./window { Window }
 
 // Apart from --help, all input and output goes through one call of publish_frames, so its claims
@@ -246,7 +247,7 @@ fn main() -> u8 {
   // 101 if it's hung. The library has nothing to save, so the program quits with the model open.
   bridge = Bridge(model, file, options.deadline, options.dropout)
   writer.run_and_quit(() => {
-    with Health = History() {
+    with Health = History(), Outage = Told() {
       tasks.cancel_when(() => run(bridge, options), () => bridge.watch())
     }
   })

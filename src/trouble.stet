@@ -1,4 +1,4 @@
-// What standard error is told while the library is out.
+// What standard error is told while the library is out, and when that's news.
 must only panic explicitly
 
 import system
@@ -40,3 +40,30 @@ pub fn Trouble.message(self, file: LogLine) -> LogLine {
     :refused(refusal) => "the library can't be rebuilt: {file}: {explain(refusal)}"
   }
 }
+
+// An outage lasts until the library next answers for a frame.
+pub shared port Outage = Told { note, note_rebuilt, end }
+
+// The troubles of this outage that have been told, and still stand.
+pub type Told { troubles: List<Trouble> = [] }
+
+pub fn Told.new() -> Told { Told {} }
+
+// A file that's being recorded into is whole and damaged by turns, but it stays changed.
+table replaces(next: Trouble, earlier: Trouble) -> Bool {
+  :refused(:unreadable(_)) | :refused(_)              => true
+  :refused(_)              | :refused(:unreadable(_)) => true
+  _                        | _                        => false
+}
+
+// Returns true if the trouble is news.
+pub fn Told.note(edit self, trouble: Trouble) -> Bool {
+  if @troubles.has(trouble) { return false }
+  @troubles.retain(earlier => not replaces(trouble, earlier))
+  @troubles.push(trouble)
+  true
+}
+
+pub fn Told.note_rebuilt(edit self) { @troubles.retain(earlier => earlier is not :refused(_)) }
+
+pub fn Told.end(edit self) { @troubles.clear() }

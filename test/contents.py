@@ -47,8 +47,8 @@ def check_history(rng, width, height):
             if not is_down:  # Until a crash, the change has no effect.
                 bridge.expect(frames[0], answers[0])
                 bridge.crash_library()
+                logged = len(read_log())
 
-            logged = len(read_log())
             is_down = contents != learned
             for frame, answer in zip(frames, answers):
                 bridge.expect(frame, down if is_down else answer)
