@@ -345,6 +345,60 @@ test "one crash in a rebuild costs no frame, even with the next one waiting" wit
   }
 }
 
+// A library that finds every cell free, but crashes if the frame's first depth is 0. Each try at a
+// rebuild takes `rebuild_ms`, and is refused if it begins before `file_back_at`.
+shared type FragileLibrary { rebuild_ms: FailureMs, file_back_at: MonotonicTime }
+
+// This is kept apart, since a method that edits can't panic. The first `crashes_left` tries crash.
+shared port Fate = Luck { set_model, has_model, will_crash, take_crash }
+type Luck { is_built: Bool, crashes_left: Int }
+
+fn Luck.set_model(edit self, is_built: Bool) { @is_built = is_built }
+fn Luck.has_model(self) -> Bool { @is_built }
+fn Luck.will_crash(self) -> Bool { @crashes_left > 0 }
+fn Luck.take_crash(edit self) { @crashes_left -= 1 }
+
+FragileLibrary is Background {
+  forward learn, load, grid
+
+  fn compare(self, _model: Model, frame: Frame, _dropout: u16) -> Background.compare {
+    Fate.set_model(frame.depths[0] != 0)
+    if Fate.has_model() { :ok([0, 0]) } else { panic("the library crashed") }
+  }
+
+  fn wait_until_idle(self, _model: Model) -> Background.wait_until_idle {
+    if Fate.has_model() { return :ok(none) }
+    if Fate.will_crash() or Clock.monotonic() < @file_back_at { panic("the rebuild failed") }
+    Sim.delay(@rebuild_ms)
+    :ok(Rebuild { refusal: none, name_leads_elsewhere: false })
+  }
+
+  fn refused_rebuild(self) -> Background.refused_rebuild {
+    Sim.delay(@rebuild_ms)
+    if not Fate.will_crash() {
+      return :ok(Rebuild { refusal: :changed, name_leads_elsewhere: false })
+    }
+
+    Fate.take_crash()
+    :ok(none)
+  }
+}
+
+const fatal_frame = "4x3 0 1 1 1 1 1 1 1 1 1 1 1\n"
+
+test "the last of five frames waits for a rebuild after two crashes in comparisons" with scenarios {
+  with Fate = Luck { is_built: true, crashes_left: 0 } {
+    with Background = FragileLibrary { rebuild_ms: 150, file_back_at: Clock.monotonic() } {
+      with_tool(() => {
+        sim.allow_panics(2)
+        run = run_command(aisle, input: fatal_frame.repeat(2) + empty_aisle.repeat(5))
+        expected = List.filled_by(6, index => "{index + 1} down 4x3 fff0\n").join("")
+        expect run.stdout == expected + "7 ok 4x3 0000\n"
+      })
+    }
+  }
+}
+
 // It takes as many milliseconds as the frame's first depth, and the last depth picks its answer.
 shared type ScriptedLibrary {}
 

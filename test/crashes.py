@@ -87,6 +87,24 @@ def test_a_frame_waits_through_crash_after_crash_in_its_rebuild():
             assert bridge.receive() == "ok 3x1 40"
 
 
+def test_the_last_frame_waits_for_a_rebuild_that_an_earlier_one_started():
+    with start() as bridge:
+        stall_rebuilds("floor")
+        bridge.crash_library()
+        bridge.send(EMPTY)
+        for _ in range(4):
+            with open_once_its_read("floor"):
+                stall_rebuilds("floor")
+                bridge.crash_library()
+
+        with open_once_its_read("floor") as fifth_rebuild:
+            bridge.send(PERSON)
+            assert bridge.receive() == DOWN
+            time.sleep(0.3)
+            fifth_rebuild.write(EMPTY)
+        assert bridge.receive() == "ok 3x1 40"
+
+
 def test_a_crash_in_the_middle_of_a_comparison_frees_no_cell():
     """Crashes the library at random moments, until one catches it comparing a frame. After a
     crash at any other moment, the rebuilt library answers for that frame."""
