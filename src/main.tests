@@ -399,6 +399,38 @@ test "the last of five frames waits for a rebuild after two crashes in compariso
   }
 }
 
+type Shot { is_fatal: Bool, pause_ms: FailureMs }
+type CrashCount = Int where 0 <= it <= 6
+type Percent = Int where 0 <= it <= 100
+
+test "a frame with none behind it is ok if the file is right, whatever came before" (
+  is_built: Bool,
+  crashes_left: CrashCount,
+  rebuild_ms: FailureMs,
+  shots: [Shot?; 6],
+  file_back_percent: Percent,
+) with scenarios {
+  earlier = shots.filter_map(shot => shot)
+  pauses = Duration.from_ms(earlier.sum(shot => shot.pause_ms))
+  file_back_at = Clock.monotonic() + pauses * file_back_percent / 100
+  with Fate = Luck { is_built, crashes_left } {
+    with Background = FragileLibrary { rebuild_ms, file_back_at } {
+      with_tool(() => {
+        sim.allow_panics(1000)
+        process = start_command(aisle)
+        for shot in earlier {
+          process.type_text(if shot.is_fatal { fatal_frame } else { empty_aisle })
+          scenarios.wait(Duration.from_ms(shot.pause_ms))
+        }
+
+        process.type_text(empty_aisle)
+        expect becomes_true(1m, () => process.stdout().count("\n") == earlier.size + 1)
+        expect process.stdout().ends_with("{earlier.size + 1} ok 4x3 0000\n")
+      })
+    }
+  }
+}
+
 // It takes as many milliseconds as the frame's first depth, and the last depth picks its answer.
 shared type ScriptedLibrary {}
 
