@@ -19,8 +19,10 @@ None.
    the last `--hold` `ok` frames before it, even if that one is outside the window.
 10. An `ok` mask is the window's part of the library's answer with its holds and margins, and nothing
     more.
-11. A frame that waits for a rebuild from the right contents is `ok` if there's time for it. But while
-    rebuilds keep crashing, a frame with another behind it needn't wait out its deadline.
+11. A frame with none behind it waits for a rebuild from the right contents until its deadline,
+    whichever frame started that rebuild and whatever failed before, and is `ok` if there's time for
+    it. But frames after a `late` one don't wait. And after two crashes in a row, in rebuilds or
+    comparisons, a frame with another behind it needn't wait.
 12. A window that covers the whole grid gives the same answers as none.
 13. Every mask of a run has the window's size, and no cell outside the window is published.
 14. Nothing about standard error delays or changes a mask.
@@ -36,11 +38,10 @@ None.
   has itself become a link, the rebuild fails.
 - A rebuild starts with the first frame after a crash. If it's quick, that frame gets the rebuilt
   library's answer, so a crash between two frames may never show in the output.
-- If a rebuild fails, as when the file is missing, damaged or changed, each later frame tries it
-  again, unless a try is under way. After two failures in a row, counting a crash as one, a frame
-  waits for its try only until the next line begins to arrive. It's then `down`, and so is each
-  frame until a try succeeds, so a few may be `down` just after the file has been put back.
-- While rebuilds keep crashing, a frame with no line behind it goes on trying until its deadline.
+- If a rebuild is refused, as when the file is missing, damaged or changed, each later frame tries it
+  again, once any try that's under way has failed. A frame is `down` as soon as its own try is refused.
+- After two failures in a row, whether they're crashes or refusals, a frame waits only until the next
+  line begins to arrive, and is then `down`. So a few may be `down` just after the file is put back.
 - A crash in the middle of a comparison makes that frame `down`. It isn't compared again.
 - A library that only just misses its deadlines isn't out between them. It's ready again after each
   overdue answer, so the next frame waits too, and a backlog can build.

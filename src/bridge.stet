@@ -90,18 +90,21 @@ pub fn Bridge.watch(self) {
   while health.wait_for_check_to_start() { Health.note(@try_library()) }
 }
 
-// While rebuilds keep failing, each frame starts another, unless one is under way. Even a quick
-// failure may be slower than the camera, so the frame waits for it only until the next one comes.
-// Until then, it starts one more after each that crashes.
+// Waits until the library is ready, or has refused a rebuild that began after this frame came. It
+// starts one more after each that crashes.
+fn see_rebuild_through() {
+  // An earlier frame's rebuild may fail just because it read the file before that was put back.
+  if not health.wait_for_check_to_end() { return }
+
+  while Health.try_again() and health.wait_for_check_to_end() and Health.keeps_crashing() {
+    if tasks.sleep(pause_between_crashes) is not :woke { break }
+  }
+}
+
+// Even a quick failure may be slower than the camera, so while rebuilds keep failing, a frame waits
+// for them only until the next one comes.
 fn retry_rebuild(wait_for_next_frame: fn()) {
-  if not Health.try_again() { return }
-
-  tasks.cancel_when(wait_for_next_frame, () => {
-    while health.wait_for_check_to_end() and Health.keeps_crashing() {
-      if tasks.sleep(pause_between_crashes) is not :woke or not Health.try_again() { break }
-    }
-  })
-
+  tasks.cancel_when(wait_for_next_frame, () => see_rebuild_through())
   if tasks.deadline_left() == 0s and Health.is_checking() { Health.note_late() }
 }
 
@@ -115,7 +118,7 @@ fn Bridge.wait_for_library(self, wait_for_next_frame: fn()) {
     if readiness is :failed { fail Fault.down }
   }
 
-  retry_rebuild(wait_for_next_frame)
+  if Health.fault() == :down { retry_rebuild(wait_for_next_frame) }
   if Health.fault() is some(fault) {
     _ = tasks.yield_now()  // Input that never has to be waited for would keep `watch` from running.
     fail fault
