@@ -36,6 +36,8 @@ None.
 - The file's name is followed once, at the start, through any links. A rebuild reads the place that
   it led to then, and warns on standard error if it now leads elsewhere. If that place is empty, or
   has itself become a link, the rebuild fails.
+- A start tries again for as long as the file keeps being replaced under it. But if the name is made to
+  lead to another place in the start's first milliseconds, as by changing a link, it exits with 2.
 - A rebuild starts with the first frame after a crash. If it's quick, that frame gets the rebuilt
   library's answer, so a crash between two frames may never show in the output.
 - If a rebuild is refused, as when the file is missing, damaged or changed, each later frame tries it

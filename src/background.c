@@ -8,6 +8,7 @@
 #include <stdio.h>
 #include <stdlib.h>
 #include <string.h>
+#include <sys/stat.h>
 #include <unistd.h>
 #include "floorbg.h"
 #include "stet.h"
@@ -29,24 +30,29 @@ static bool leads_elsewhere(const char *name, const char *real_path) {
 
 // The sandbox grants the file that had this path when the process started. If the file was missing
 // then, or has been replaced since, this process can never open it, though the user may read it.
-// A new process could, unless the path now has a link in it.
-static bool needs_new_process(const char *path, int error) {
-  return error == EACCES && access(path, R_OK) == 0 && !leads_elsewhere(path, path);
+// It keeps errno, which is from a failed `fopen`.
+static bool is_not_granted(const char *path) {
+  int error = errno;
+  bool result = error == EACCES && access(path, R_OK) == 0;
+  errno = error;
+  return result;
 }
 
-// Returns NULL, with errno set, if it can't.
-static FILE *open_saved_file(const char *path) {
-  FILE *file = fopen(path, "rb");
-  int error = errno;
-  // Ending counts as a crash, so the rebuild starts again in a process that's granted the new file.
-  if (!file && needs_new_process(path, error)) _exit(1);
-  errno = error;
-  return file;
-}
+static void background_end_process(void) { _exit(1); }
 
 static StetOutcome background_learn(Text name, uint16_t tolerance, StetOutcome ok(Learned result)) {
   char path[PATH_MAX];
-  FILE *file = realpath(name.data, path) ? open_saved_file(path) : NULL;
+  if (!realpath(name.data, path)) return stet_fail("%s", strerror(errno));
+
+  struct stat found;
+  FILE *file = fopen(path, "rb");
+  if (!file && is_not_granted(path) && stat(path, &found) == 0) {
+    return fail_with_NotGranted((NotGranted){
+      .inode = found.st_ino,
+      .changed_seconds = found.st_ctim.tv_sec,
+      .changed_nanos = found.st_ctim.tv_nsec,
+    });
+  }
   if (!file) return stet_fail("%s", strerror(errno));
 
   floorbg_model *model;
@@ -73,7 +79,13 @@ static Refusal unreadable(const char *reason) {
 
 // Sets *model, or else returns why it can't. Learned's type guarantees the size of its digest.
 static RefusalOrNone learn_again(Learned learned, const char *path, floorbg_model **model) {
-  FILE *file = open_saved_file(path);
+  FILE *file = fopen(path, "rb");
+  if (!file && is_not_granted(path)) {
+    // Ending counts as a crash, so the rebuild starts again in a process that's granted the new
+    // file. But none is granted a path with a link in it.
+    if (!leads_elsewhere(path, path)) background_end_process();
+    return (RefusalOrNone){true, unreadable("its place now has a link in it")};
+  }
   if (!file) return (RefusalOrNone){true, unreadable(strerror(errno))};
 
   unsigned long line;

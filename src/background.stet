@@ -13,6 +13,10 @@ pub foreign type Model
 pub data Learned { name: Text, real_path: List<u8>, digest: List<u8>, tolerance: u16 }
   where digest.size == 32
 
+// The user may read the file, but the library's process may not, since the sandbox only grants the
+// file that was in its place when that process started. The fields tell one file from another.
+pub data NotGranted { inode: u64, changed_seconds: Int, changed_nanos: Int }
+
 pub data WrongSize {}
 
 // Why a rebuild learned nothing. A file that's `damaged` has changed too, since it was good at the
@@ -24,7 +28,10 @@ pub data Rebuild { refusal: Refusal?, name_leads_elsewhere: Bool }
 
 pub port Background {
   // Depths that are no more than `tolerance` millimeters apart count as the same.
-  learn(file: grants.Readable, tolerance: u16) -> Learned fails glue.LibraryError
+  learn(file: grants.Readable, tolerance: u16) -> Learned fails glue.LibraryError | NotGranted
+
+  // This panics, as a crash does, and the next call starts a new process.
+  end_process()
 
   // Right after `learn`, this returns the model that was just learned. After a crash, it learns
   // that same model again, and fails if the file's contents have changed.

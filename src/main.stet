@@ -3,13 +3,10 @@
 //
 // Reads depth frames from standard input, and publishes a mask for each on standard output.
 import cli
-import glue
-import grants
 import io
-import reopen
 import system
 import tasks
-import ./background { Background, Model }
+import ./background { Background }
 import ./bridge { Bridge }
 import ./clearance { Clearance }
 import ./frame { Frame }
@@ -18,6 +15,7 @@ import ./lines { lines_of, read_line, wait_for_line }
 import ./mask { is_mask_for, is_set }
 import ./messages { Writer }
 import ./report { Report, read_published }
+import ./start
 import ./trouble { Outage, Told }
 import ./window { Window }
 
@@ -54,15 +52,6 @@ type Failure = read_failed(io.Error) | write_failed(io.Error)
 
 // The runtime's own exit code for a panic.
 const crashed: u8 = 101
-
-// After a crash, the model's next use starts a new library and loads the file again.
-fn load_model(options: Options) -> Model {
-  learned = tasks.isolated(() => {
-    Background.learn(grants.readable(options.background.path()), options.tolerance)
-  })
-
-  reopen.after_crash(() => Model.load(learned))
-}
 
 spec fn ok_answer(assessed: Report?) -> List<u8>? {
   report = try assessed
@@ -236,10 +225,10 @@ fn main() -> u8 {
   options = cli.read<Options>("floorbridge") catch e { return cli.report(e) }
   writer = messages.take_over_stderr()
   file: LogLine = "{options.background}"
-  model = load_model(options) catch failure {
+  model = start.load_model(options.background.path(), options.tolerance) catch failure {
     writer.run_and_quit(() => match failure {
-      glue.LibraryError(e) => messages.report(2, "{file}: {system.unquoted_line(e.message)}")
-      tasks.StopReport(_) => messages.report(crashed, "the library crashed while it loaded {file}")
+      :refused(reason) => messages.report(2, "{file}: {system.unquoted_line(reason)}")
+      :crashed => messages.report(crashed, "the library crashed while it loaded {file}")
     })
   }
 

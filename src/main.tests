@@ -1,7 +1,7 @@
 // These tests run the real main on a simulated machine, with the real library.
 import sim
 import server/scenarios { CommandResult, becomes_true, run_command, start_command }
-import ./background { Background, Rebuild }
+import ./background { Background, Model, Rebuild }
 import ./frame { Frame }
 
 const empty_aisle = "4x3 1000 1000 1000 1000 3000 3000 3000 3000 3000 3000 3000 2400\n"
@@ -152,7 +152,7 @@ test "a planner that goes away ends the bridge with 3" with scenarios {
 shared type SlowLibrary { busy_until: MonotonicTime? = none }
 
 SlowLibrary is Background {
-  forward learn, load, grid
+  forward learn, end_process, load, grid
 
   fn refused_rebuild(self) -> Background.refused_rebuild { :ok(none) }
 
@@ -229,7 +229,7 @@ type OutageMs = Int where 0 <= it <= 3000
 shared type TroubledLibrary { trouble: Trouble, outage: Duration, back_at: MonotonicTime }
 
 TroubledLibrary is Background {
-  forward learn, load, grid
+  forward learn, end_process, load, grid
 
   fn compare(self, _model: Model, _frame: Frame, _dropout: u16) -> Background.compare {
     @suffer()
@@ -359,7 +359,7 @@ fn Luck.will_crash(self) -> Bool { @crashes_left > 0 }
 fn Luck.take_crash(edit self) { @crashes_left -= 1 }
 
 FragileLibrary is Background {
-  forward learn, load, grid
+  forward learn, end_process, load, grid
 
   fn compare(self, _model: Model, frame: Frame, _dropout: u16) -> Background.compare {
     Fate.set_model(frame.depths[0] != 0)
@@ -435,7 +435,7 @@ test "a frame with none behind it is ok if the file is right, whatever came befo
 shared type ScriptedLibrary {}
 
 ScriptedLibrary is Background {
-  forward learn, load, grid
+  forward learn, end_process, load, grid
 
   fn refused_rebuild(self) -> Background.refused_rebuild { :ok(none) }
 

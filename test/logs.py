@@ -38,6 +38,18 @@ def test_300_frames_with_the_file_missing_or_changed_give_the_reason_once():
         assert read_log() == [CRASHED, reason], f"{len(read_log())} lines: {read_log()[:4]}"
 
 
+def test_a_link_in_the_files_place_is_given_as_the_reason():
+    save("floor", FLOOR)
+    save("other", FLOOR)
+    with open("log", "w") as log, Bridge("floor", stderr=log) as bridge:
+        bridge.expect(PERSON, OK)
+        link("floor", "other")
+        bridge.crash_library()
+        bridge.expect(PERSON, DOWN)
+
+    assert read_log() == [CRASHED, ELSEWHERE, REFUSED + "its place now has a link in it"]
+
+
 def change_file(rng):
     """Returns why a rebuild would now be refused, or None if the old contents are back."""
     contents = {None: FLOOR, CHANGED: f"2x1 1 {rng.randrange(9999)}\n", DAMAGED: FLOOR[:-1]}

@@ -5,6 +5,7 @@ import os
 import random
 import subprocess
 import threading
+import time
 
 from driver import Bridge, link, run_tests, save
 
@@ -22,8 +23,11 @@ def start(name):
 
 @contextlib.contextmanager
 def every(interval, change):
+    """After a second it slows to ten a second, since a start can't finish while its file is
+    replaced faster than a process starts, and that's slow on a busy machine."""
     def repeat():
-        while not is_over.wait(interval):
+        slows_at = time.monotonic() + 1
+        while not is_over.wait(interval if time.monotonic() < slows_at else 0.1):
             change()
 
     is_over = threading.Event()

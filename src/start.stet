@@ -1,0 +1,47 @@
+// Learns the background for the first time.
+must only panic explicitly
+
+import glue
+import grants
+import reopen
+import tasks
+import ./background { Background, Learned, Model, NotGranted }
+
+// A file's time of change may be no finer than this, and its inode may be used again.
+const clock_tick = 10ms
+
+const never_granted =
+  "the library's sandbox can't open it, as when a link is changed during the start"
+
+pub type StartFailure = refused(Text) | crashed
+
+fn try_to_learn(file: Path, tolerance: u16) -> Learned fails StartFailure | NotGranted {
+  tasks.isolated(() => Background.learn(grants.readable(file), tolerance)) catch failure {
+    match failure {
+      glue.LibraryError(e) => fail StartFailure.refused(e.message)
+      tasks.StopReport(_) => fail StartFailure.crashed
+      NotGranted(e) => fail e
+    }
+  }
+}
+
+// A file that's replaced as the library starts needs a new process. If that isn't granted the very
+// same file either, no other would be.
+fn learn(file: Path, tolerance: u16) -> Learned fails StartFailure {
+  var last_found: NotGranted? = none
+  loop {
+    return try_to_learn(file, tolerance) catch NotGranted(found) {
+      if last_found == found { fail StartFailure.refused(never_granted) }
+      last_found = found
+      tasks.isolated(() => Background.end_process()) catch tasks.StopReport(_) {}
+      _ = tasks.sleep(clock_tick)
+      continue
+    }
+  }
+}
+
+// After a crash, the model's next use starts a new library and loads the file again.
+pub fn load_model(file: Path, tolerance: u16) -> Model fails StartFailure {
+  learned = learn(file, tolerance)
+  reopen.after_crash(() => Model.load(learned)) catch e { fail StartFailure.refused(e.message) }
+}
