@@ -1,15 +1,17 @@
 #!/usr/bin/env python3
 """Gives the built program a good background file under awkward names."""
 import os
+import random
 import subprocess
 
-from driver import run_tests, save
+from driver import Bridge, link, run_tests, save
 
 FLOOR, PERSON = "2x1 3000 3000\n", "2x1 1250 3000\n"
 STARTED = (0, "1 ok 2x1 80\n", "")
 
 LINE_BREAK = "the library's sandbox can't be given a name with a line break in it"
 NO_PLACE = "it isn't saved in any folder, so the library couldn't be rebuilt from it"
+DEVICE_FOLDER = "which is in /dev, /proc or /sys"
 
 
 def start(name, **settings):
@@ -45,6 +47,68 @@ def test_a_pipe_from_the_shell_is_refused_for_that():
     run = subprocess.run(["bash", "-c", '"$PROGRAM" <(cat floor)'], input=PERSON,
                          capture_output=True, text=True, timeout=60)
     expect_refused((run.returncode, run.stdout, run.stderr), NO_PLACE)
+
+
+def draw_name(rng):
+    """Some pieces aren't UTF-8, and U+10FEE9 is how Stet spells the stray byte e9."""
+    awkward = [b"\n", b"\xe9", b"\xc3", b"\xed\xa0\x80", *map(str.encode, "\u00e9\U0010fee9\ufffd")]
+    any_byte = [bytes([byte]) for byte in range(1, 256) if byte != ord("/")]
+    pieces = [rng.choice(rng.choice([awkward, any_byte])) for _ in range(rng.randint(1, 4))]
+    return os.fsdecode(b"".join(pieces) + b"_")
+
+
+def test_any_name_works_through_an_outage_unless_it_has_a_line_break():
+    rng = random.Random(1)
+    for number in range(300):
+        top, folder, file, alias = f"top{number}", draw_name(rng), draw_name(rng), draw_name(rng)
+        path = f"{top}/{folder}/{file}"
+        save_in_folder(path)
+        link(f"{top}/{alias}.link", f"{folder}/{file}")
+        cwd, name = rng.choice([(top, f"{folder}/{file}"), (f"{top}/{folder}", file),
+                                (top, f"{alias}.link"), (".", os.path.abspath(path))])
+        if "\n" in name:
+            expect_refused(start(name, cwd=cwd), LINE_BREAK)
+            continue
+
+        with open("log", "w") as log, Bridge("--", name, cwd=cwd, stderr=log) as bridge:
+            bridge.expect(PERSON, "ok 2x1 80")
+            os.remove(path)
+            bridge.crash_library()
+            bridge.expect(PERSON, "down 2x1 c0")
+            save(path, FLOOR)
+            bridge.expect(PERSON, "ok 2x1 80")
+
+        with open("log", encoding="utf-8") as log:
+            _crash, reason = log
+            assert reason.endswith(": No such file or directory\n"), reason
+
+
+def test_any_name_for_an_open_file_is_refused_with_a_true_reason():
+    """The library's process has other open files than the bridge's, under the same names."""
+    def pipe():
+        reader, writer = os.pipe()
+        os.write(writer, FLOOR.encode())
+        os.close(writer)
+        return reader
+
+    def saved_file():
+        save("floor", FLOOR)
+        return os.open("floor", os.O_RDONLY)
+
+    def removed_file():
+        descriptor = saved_file()
+        os.remove("floor")
+        return descriptor
+
+    for make, reason in [(pipe, NO_PLACE), (removed_file, NO_PLACE), (saved_file, DEVICE_FOLDER)]:
+        for folder in ("/dev/fd", "/proc/self/fd"):
+            descriptor = make()
+            link("alias", f"{folder}/{descriptor}")
+            for name in (f"{folder}/{descriptor}", "alias"):
+                expect_refused(start(name, pass_fds=[descriptor]), reason)
+
+    expect_refused(start("/dev/stdin"), NO_PLACE)
+    expect_refused(start("/dev/null"), DEVICE_FOLDER)
 
 
 run_tests(globals())
