@@ -23,6 +23,18 @@ static pthread_mutex_t busy = PTHREAD_MUTEX_INITIALIZER;
 // This process's latest rebuild, until it has compared a frame. `busy` guards it.
 static RebuildOrNone latest_rebuild;
 
+// In a path, Stet spells each byte that isn't UTF-8 as the character U+10FE00 plus that byte (see
+// `system.decode_file_name`). This returns the name as the system knows it.
+static const char *raw_name(Text name) {
+  char *raw = stet_allocate(name.size + 1), *end = raw;
+  for (const unsigned char *at = (const unsigned char *)name.data; *at;) {
+    bool is_escape = at[0] == 0xf4 && at[1] == 0x8f && (at[2] == 0xba || at[2] == 0xbb);
+    *end++ = (char)(is_escape ? (at[2] & 0x03) << 6 | (at[3] & 0x3f) : at[0]);
+    at += is_escape ? 4 : 1;
+  }
+  return raw;
+}
+
 static bool leads_elsewhere(const char *name, const char *real_path) {
   char now[PATH_MAX];
   return realpath(name, now) && strcmp(now, real_path) != 0;
@@ -42,7 +54,7 @@ static void background_end_process(void) { _exit(1); }
 
 static StetOutcome background_learn(Text name, uint16_t tolerance, StetOutcome ok(Learned result)) {
   char path[PATH_MAX];
-  if (!realpath(name.data, path)) return stet_fail("%s", strerror(errno));
+  if (!realpath(raw_name(name), path)) return stet_fail("%s", strerror(errno));
 
   struct stat found;
   FILE *file = fopen(path, "rb");
@@ -109,7 +121,7 @@ static StetOutcome background_Model_load(Learned learned, StetOutcome ok(Model *
   const char *path = stet_text((const char *)learned.real_path.data, learned.real_path.size).data;
   Rebuild rebuild = {
     .refusal = learn_again(learned, path, &model),
-    .name_leads_elsewhere = leads_elsewhere(learned.name.data, path),
+    .name_leads_elsewhere = leads_elsewhere(raw_name(learned.name), path),
   };
 
   pthread_mutex_lock(&busy);

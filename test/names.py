@@ -50,8 +50,10 @@ def test_a_pipe_from_the_shell_is_refused_for_that():
 
 
 def draw_name(rng):
-    """Some pieces aren't UTF-8, and U+10FEE9 is how Stet spells the stray byte e9."""
-    awkward = [b"\n", b"\xe9", b"\xc3", b"\xed\xa0\x80", *map(str.encode, "\u00e9\U0010fee9\ufffd")]
+    """Some pieces aren't UTF-8. U+10FEE9 is how Stet spells the stray byte e9, and U+10FE7F and
+    U+10FF00 are just outside the characters that it uses so."""
+    characters = "\n\u00e9\ufffd\U0010fe7f\U0010fee9\U0010ff00"
+    awkward = [b"\xe9", b"\xc3", b"\xed\xa0\x80", *map(str.encode, characters)]
     any_byte = [bytes([byte]) for byte in range(1, 256) if byte != ord("/")]
     pieces = [rng.choice(rng.choice([awkward, any_byte])) for _ in range(rng.randint(1, 4))]
     return os.fsdecode(b"".join(pieces) + b"_")
