@@ -7,11 +7,12 @@ import pty
 import random
 import select
 import socket
+import subprocess
 import termios
 import threading
 import time
 
-from camera import expect_no_backlog
+from camera import DOWN, OK, SCAN, expect_no_backlog
 from driver import Bridge, link, overwrite, run_tests, save
 
 FLOOR, PERSON = "2x1 3000 3000\n", "2x1 1250 3000\n"
@@ -141,6 +142,33 @@ def test_no_standard_error_delays_or_changes_a_mask():
         for room in (0, rng.randint(2000, 4000)):
             times = (slowest_mask(rng, stream(room)) for _ in range(5))
             assert any(slowest < SLOWEST for slowest in times), (stream.__name__, room)
+
+
+def test_no_message_lands_inside_a_mask_if_they_share_a_stream():
+    """A pipe holds less than one of these masks, and this one is read slowly. So a mask is nearly
+    always half written when a rebuild fails for a new reason."""
+    def run_camera():
+        for number in range(60):
+            if number % 6 == 0:
+                save("floor", SCAN * 3)
+            elif number % 6 == 3:
+                os.remove("floor")
+            bridge.send(SCAN)
+        bridge.process.stdin.close()
+
+    save("floor", SCAN)
+    with Bridge("floor", stderr=subprocess.STDOUT, time_limit=100) as bridge:
+        bridge.expect(SCAN, OK)
+        bridge.crash_library()
+        threading.Thread(target=run_camera, daemon=True).start()
+        output = ""
+        while piece := bridge.process.stdout.read(16384):
+            output += piece
+            time.sleep(0.01)
+
+    masks = [line for line in output.splitlines() if not line.startswith("floorbridge: ")]
+    assert masks == [f"{number} {DOWN}" for number in range(2, 62)], "a mask was broken up"
+    assert "the file has changed" in output
 
 
 run_tests(globals())
