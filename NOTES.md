@@ -54,6 +54,7 @@ None.
   answers for a frame. The reason for failing rebuilds is given again when it changes. But a file
   that stays changed gets two lines at most, one for when it's whole and one for when it's damaged.
 - A crash between frames is told once the rebuild that follows has ended.
+- If standard error is standard output too, messages come between masks, and never inside one.
 - Messages wait for a slow standard error, but only the latest 100, and for only 1 s at the exit.
 - Once the options have been read, the runtime's own messages are discarded, since it would wait for
   standard error. So a crash's signal isn't named, and a killed supervisor or a panic in the bridge

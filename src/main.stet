@@ -121,7 +121,8 @@ fn publish_frame(
 
   // The window comes last, since someone just outside it has a margin that reaches in.
   report = window.crop(clearance.apply(bridge.assess(line, wait_for_next_frame)))
-  io.write_stdout(report.line(frame_number)) catch e { fail Failure.write_failed(e) }
+  mask_line = report.line(frame_number)
+  messages.keep_out_of(() => io.write_stdout(mask_line)) catch e { fail Failure.write_failed(e) }
 }
 
 fn publish_frames(

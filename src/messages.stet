@@ -4,6 +4,7 @@ must only panic explicitly
 
 import cores
 import exec
+import io
 import net
 import tasks
 import unix
@@ -16,11 +17,26 @@ const time_to_finish = 1s
 
 const changed = tasks.Notify.new()
 
-pub locked port Outbox = Mailbox { add, take_next, note_written, is_done }
+pub locked port Outbox = Mailbox {
+  add,
+  take_next,
+  note_written,
+  is_done,
+  note_shared_stream,
+  begin_mask,
+  end_mask,
+}
 
 default Outbox = Mailbox {}
 
-pub type Mailbox { unwritten: Deque<Text> = Deque(), is_writing: Bool = false }
+pub type Mailbox {
+  unwritten: Deque<Text> = Deque(),
+  is_writing: Bool = false,
+  turn: Turn = :any_time,
+}
+
+// If standard error is standard output too, as with 2>&1, messages and masks have to take turns.
+type Turn = any_time | messages | mask
 
 pub fn Mailbox.add(edit self, take line: Text) {
   if @unwritten.size >= max_unwritten { _ = @unwritten.pop_front() }
@@ -29,6 +45,7 @@ pub fn Mailbox.add(edit self, take line: Text) {
 }
 
 pub fn Mailbox.take_next(edit self) -> Text? {
+  if @turn is :mask { return none }
   line = try @unwritten.pop_front()
   @is_writing = true
   line
@@ -40,6 +57,34 @@ pub fn Mailbox.note_written(edit self) {
 }
 
 pub fn Mailbox.is_done(self) -> Bool { @unwritten.is_empty() and not @is_writing }
+
+pub fn Mailbox.note_shared_stream(edit self) { @turn = :messages }
+
+// Returns false if the mask has to wait, which is only on a stream that would hold it up anyway.
+pub fn Mailbox.begin_mask(edit self) -> Bool {
+  claim if old @turn is :any_time { result and @turn is :any_time }
+
+  if @turn is :any_time { return true }
+  if @is_done() { @turn = :mask }
+  @turn is :mask
+}
+
+pub fn Mailbox.end_mask(edit self) {
+  if @turn is not :mask { return }
+  @turn = :messages
+  changed.wake_all()
+}
+
+// Keeps messages out of the middle of the mask that `write` writes.
+pub inline fn keep_out_of(write: fn() fails io.Error) fails io.Error {
+  _ = changed.wait_until(forever, () => Outbox.begin_mask())
+  write() catch e {
+    Outbox.end_mask()
+    fail e
+  }
+
+  Outbox.end_mask()
+}
 
 // Leaves a line for the Writer, and never waits.
 pub fn say(message: LogLine) { Outbox.add("floorbridge: {message}\n") }
@@ -59,6 +104,10 @@ pub type Writer { stream: net.ConnId? }
 // called the library, and waits for it. Closing one handle to the stream sends all of that, and
 // `Log` too, to /dev/null, while a handle that was opened before still works.
 pub fn take_over_stderr() -> Writer {
+  if (io.is_same_file("/dev/stdout", "/dev/stderr") catch _ { false }) {
+    Outbox.note_shared_stream()
+  }
+
   :ok(kept) = Exec.standard_stream(:error) else return Writer { stream: none }
   if Exec.standard_stream(:error) is :ok(other) { Net.close(other.into_owner()) }
   Writer { stream: kept }
