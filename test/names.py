@@ -14,9 +14,9 @@ NO_PLACE = "it isn't saved in any folder, so the library couldn't be rebuilt fro
 DEVICE_FOLDER = "which is in /dev, /proc or /sys"
 
 
-def start(name, **settings):
-    run = subprocess.run([os.environ["PROGRAM"], "--deadline", "1m", "--", name], input=PERSON,
-                         capture_output=True, text=True, timeout=60, **settings)
+def start(name, *options, frames=PERSON, **settings):
+    run = subprocess.run([os.environ["PROGRAM"], "--deadline", "1m", *options, "--", name],
+                         input=frames, capture_output=True, text=True, timeout=60, **settings)
     return run.returncode, run.stdout, run.stderr
 
 
@@ -25,9 +25,33 @@ def expect_refused(result, reason):
     assert (code, masks, log.count("\n")) == (2, "", 1) and reason in log, result
 
 
-def save_in_folder(path):
+def save_in_folder(path, text=FLOOR):
     os.makedirs(os.path.dirname(path) or ".", exist_ok=True)
-    save(path, FLOOR)
+    save(path, text)
+
+
+def test_names_with_accents_punctuation_or_two_dots_work():
+    accents, punctuation = "all\u00e9e 3/\u00e9t\u00e9 1.txt", "a\\nb;%s*.txt"
+    save_in_folder(accents, FLOOR * 3)
+    assert start(accents, frames=PERSON + FLOOR) == (0, "1 ok 2x1 80\n2 ok 2x1 00\n", "")
+    save(punctuation, FLOOR)
+    assert start(punctuation, frames="2x1 3000 1250\n") == (0, "1 ok 2x1 40\n", "")
+    save_in_folder("old/floor.txt", PERSON)
+    save_in_folder("new/floor.txt")
+    assert start("old/../new/floor.txt") == STARTED
+
+
+def test_a_missing_file_or_a_folder_is_refused_by_name():
+    save_in_folder("scans/floor.txt")
+    expect_refused(start("gone.txt"), "gone.txt: No such file")
+    expect_refused(start("no\nsuch.txt"), "such.txt: ")
+    expect_refused(start("scans"), "scans: the file can't be read")
+
+
+def test_a_background_with_no_readings_loads_and_frees_no_cell():
+    save("dark", "2x1 0 0\n" * 3)
+    masks = "1 ok 2x1 c0\n2 ok 2x1 c0\n"
+    assert start("dark", "--dropout", "2", frames=FLOOR + "2x1 0 0\n") == (0, masks, "")
 
 
 def test_a_name_with_a_line_break_is_refused_for_that():
