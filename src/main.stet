@@ -3,6 +3,7 @@
 //
 // Reads depth frames from standard input, and publishes a mask for each on standard output.
 import cli
+import exec
 import io
 import system
 import tasks
@@ -23,6 +24,7 @@ import ./window { Window }
 // are about the whole run.
 claim never uses Stdout except [publish_frames, cli.read, cli.report]
 claim never uses Stdin except [publish_frames, io.stdin]
+claim before Exec.standard_stream(stream) { stream == :error }
 claim before publish_frames(_, _, _, _) { publish_frames never called }
 
 // Reads a depth frame from each line of input, and prints which cells of the floor are occupied.
