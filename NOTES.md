@@ -19,9 +19,9 @@ None.
    the last `--hold` `ok` frames before it, even if that one is outside the window.
 10. An `ok` mask is the window's part of the library's answer with its holds and margins, and nothing
     more.
-11. A frame with none behind it waits for a rebuild from the right contents until its deadline,
-    whichever frame started that rebuild and whatever failed before, and is `ok` if there's time for
-    it. But frames after a `late` one don't wait. And after two crashes in a row, in rebuilds or
+11. A frame that waits for a rebuild from the right contents is `ok` if there's time for it. One with
+    none behind it waits until its deadline, whichever frame started that rebuild and whatever failed
+    before, but frames after a `late` one don't wait. After two crashes in a row, in rebuilds or
     comparisons, a frame with another behind it needn't wait.
 12. A window that covers the whole grid gives the same answers as none.
 13. Every mask of a run has the window's size, and no cell outside the window is published.
@@ -36,8 +36,8 @@ None.
 - The file's name is followed once, at the start, through any links. A rebuild reads the place that
   it led to then, and warns on standard error if it now leads elsewhere. If that place is empty, or
   has itself become a link, the rebuild fails.
-- A start tries again for as long as the file keeps being replaced under it. But if the name is made to
-  lead to another place in the start's first milliseconds, as by changing a link, it exits with 2.
+- A start tries again for as long as the file keeps being replaced under it. So it publishes nothing
+  while that happens every millisecond or so.
 - A rebuild starts with the first frame after a crash. If it's quick, that frame gets the rebuilt
   library's answer, so a crash between two frames may never show in the output.
 - If a rebuild is refused, as when the file is missing, damaged or changed, each later frame tries it
@@ -47,7 +47,7 @@ None.
 - A crash in the middle of a comparison makes that frame `down`. It isn't compared again.
 - A library that only just misses its deadlines isn't out between them. It's ready again after each
   overdue answer, so the next frame waits too, and a backlog can build.
-- A library that hangs is never killed by the bridge. Killing its process starts a rebuild.
+- A library that hangs is never killed by the bridge. `kill -9` on its process starts a rebuild.
 - The library's process has a supervisor as its parent. If that's killed, there can be no rebuild,
   and the bridge exits with 101.
 - Standard error gets each of the library's troubles once in an outage, which lasts until it next

@@ -28,9 +28,18 @@ be within the tolerance of that, and one with no reading never is. A cell is fre
 within the tolerance of its background. With no background it's occupied, and so it is with no
 reading, unless that's a dropout (below). `--tolerance MM` is 50 by default.
 
+**The file's name** needn't be UTF-8, and may be a link. These are refused, with exit code 2:
+
+- a name with a line break in it, even in one of its folders;
+- a file in the system's device folders, which are /dev (including /dev/shm), /proc and /sys;
+- a file that isn't saved in any folder, such as the pipe from `<(cat floor.txt)`, since the library
+  couldn't be rebuilt from it;
+- a link that's changed to lead elsewhere in the start's first milliseconds. Just start again.
+
 **To change that file,** write the new one under another name, rename it over the old, and restart
 the bridge. Never record into it in place. A start can't tell a half-recorded file from a finished
-one, so it could read just the first scans, and take a person in them for the floor.
+one, so it could read just the first scans, and take a person in them for the floor. A start
+during the rename learns one whole file, the old or the new, and rebuilds then need that one.
 
 Only a restart takes up a new background. If the library crashes while the file differs from what
 was learned at the start, frames are `down`, and standard error says that the file has changed. They
@@ -50,9 +59,10 @@ Unused bits at the end are 0. With any status but `ok`, every cell is occupied. 
 | `down` | The library crashed, couldn't be rebuilt, or gave a mask of the wrong size. Standard error says which. |
 | `bad-answer` | The library's answer was malformed, as when an unused bit is set. |
 
-**A frame that waits for a rebuild** from the right contents is `ok` if there's time for it, even if
-the file was put back by a rename, or the library crashes again while it's being rebuilt. If
-rebuilds keep failing or crashing, a frame waits only until the next one begins to arrive.
+**A frame with none behind it waits for a rebuild** from the right contents until its deadline, and is
+`ok` if there's time for it. That's so whichever frame started the rebuild and whatever failed before,
+unless it follows a `late` frame (below). After two crashes or failures in a row, in rebuilds or
+comparisons, a frame waits only until the next one begins to arrive.
 
 **Frames don't pile up behind a library that's out.** A frame may wait for it until its deadline.
 Once one has been `late`, the rest are `late` at once until the library is ready again, and the
@@ -60,11 +70,35 @@ overdue answer is dropped. Nor do rebuilds that keep failing hold them up. But w
 meets its deadlines, every good frame is answered, so a camera that's faster than the bridge still
 builds a backlog, and its `ok` masks grow old.
 
+**Standard error** gets a line when a crash begins an outage. If rebuilds fail, it gets one with the
+file's name and the reason, which is given again only when the reason changes or in a new outage.
+
+    floorbridge: the library crashed
+    floorbridge: the library can't be rebuilt: floor.txt: No such file or directory
+
+A slow or stalled standard error never holds up a mask, and messages that it can't take are dropped.
+But don't run the bridge as a background job under `stty tostop`, where the system stops any program
+that writes to the terminal.
+
 It exits with 0 at the end of its input, with 2 for a wrong option, a bad background file or input
 that it can't read, and with 3 if it can't write a mask. It doesn't wait for a hung library before
 it exits. It exits with 101 if the library crashes while it first loads the file, or if the process
-that restarts the library is killed. The planner should treat the floor as occupied whenever masks
-stop coming.
+that restarts the library is killed, which gives no message. The planner should treat the floor as
+occupied whenever masks stop coming.
+
+## Warnings
+
+- **Frames carry no time, so an `ok` mask can be old.** A library that's starved of processor time, or
+  a planner that pauses, can get `ok` masks for frames that were taken seconds ago.
+- **A restart forgets every hold, and only `ok` frames start one.** Someone who's seen only before a
+  restart, or only in a `late` or `down` frame, isn't held.
+- **A changed file goes unnoticed until the next crash,** which may be days later. Every frame is then
+  `down` until the old contents are back or the bridge is restarted.
+- **Ending a hung library takes `kill -9`.** It ignores a plain `kill`, and the bridge never ends it.
+- **More scans make a longer outage,** since a rebuild reads them all. That takes about 10 s for 300
+  scans at 640x480.
+- **A background with no readings loads, and leaves every cell occupied,** as when the camera was
+  covered while it was recorded. The masks are still marked `ok`.
 
 ## A mask to drive by
 
@@ -76,7 +110,7 @@ default, which turns it off. They apply in this order.
   cells, each has a background but no reading, and it isn't the whole grid. Any other patch stays in
   full, so a gap that touches a person stays.
 - **`--hold FRAMES`** keeps a cell occupied for FRAMES more `ok` frames after the library last called
-  it so. Other frames start no hold and use none up, so holds outlast any crash or outage.
+  it so. Other frames start no hold and use none up, so holds outlast any outage of the library.
 - **`--margin CELLS`** occupies every cell within CELLS columns and CELLS rows of an occupied or held
   one, up to the grid's edges. A margin's own cells aren't held, and get no margin.
 
@@ -155,7 +189,8 @@ These hold for any input, whatever the library answers, and if it doesn't answer
   puts cells in row order and frees only dropouts and those that match the background. The proofs
   trust Stet's runtime to give each call its own answer, and to rebuild the model after a crash.
 - **At the deadline and outages.** It's only tested that the bridge stops waiting at the deadline and
-  drops the overdue answer, and when it counts the library as out, or as ready again.
+  drops the overdue answer, when it counts the library as out or as ready again, and how long a frame
+  waits for a rebuild.
 - **At time and memory.** The proofs don't say how old a mask is when it's published, even an `ok`
   one, or that the bridge keeps running. A line that never ends would use up its memory.
 - **At joining the parts.** It's only tested that the options are read correctly, that they and the
@@ -178,6 +213,10 @@ The size of each mask that the library returns is checked on every call. These a
 | Which file a rebuild reads | test/rebuilds.py changes the files, links and folders around it at random. |
 | A long hang, and the masks around it | test/hangs.py stops the library under a stream of frames that all differ. |
 | That frames don't pile up, and are answered again after an outage | src/main.tests draws outages and frame rates in simulated time. test/backlogs.py takes the real library out at 640x480 and 30 frames a second, and wants no mask older than 0.25 s. |
+| That a frame with none behind it waits for a rebuild | src/main.tests draws crashes, refused rebuilds and the times of frames. |
+| That standard error never delays or changes a mask | test/stalls.py draws outages under full, slow, stopped and closed pipes, sockets and terminals, and with `2>&1`. A log file on a stalled disk isn't tested. |
+| What's logged in an outage | test/logs.py changes the file at random, and checks the whole log. |
+| Starts, and the file's name | test/starts.py replaces the file and its links during starts. test/names.py draws names from all bytes, and tries pipes and open files. |
 | The deadline, and its default | src/main.tests checks it to the millisecond in simulated time, and test/deadlines.py on the real clock. |
-| Exit codes, even with the library hung | src/main.tests, test/run.sh and test/exits.py. A crash during the first load isn't tested. |
+| Exit codes, even with the library hung | src/main.tests, test/run.sh and test/exits.py. |
 | Which status a fault gets, and that a mask doesn't wait for the next frame | src/bridge.tests and src/main.tests. |
