@@ -82,9 +82,9 @@ that writes to the terminal.
 
 It exits with 0 at the end of its input, with 2 for a wrong option, a bad background file or input
 that it can't read, and with 3 if it can't write a mask. It doesn't wait for a hung library before
-it exits. It exits with 101 if the library crashes while it first loads the file, or if the process
-that restarts the library is killed, which gives no message. The planner should treat the floor as
-occupied whenever masks stop coming.
+it exits. It exits with 101 if the library crashes while it first loads the file, or if the library's
+parent process, the supervisor that restarts it, is killed, which gives no message. The planner
+should treat the floor as occupied whenever masks stop coming.
 
 ## Warnings
 
@@ -95,6 +95,7 @@ occupied whenever masks stop coming.
 - **A changed file goes unnoticed until the next crash,** which may be days later. Every frame is then
   `down` until the old contents are back or the bridge is restarted.
 - **Ending a hung library takes `kill -9`.** It ignores a plain `kill`, and the bridge never ends it.
+  Killing it starts a rebuild.
 - **More scans make a longer outage,** since a rebuild reads them all. That takes about 10 s for 300
   scans at 640x480.
 - **A background with no readings loads, and leaves every cell occupied,** as when the camera was
