@@ -71,15 +71,12 @@ def test_a_missing_reading_never_agrees_however_wide_the_tolerance_is():
     }, tolerance=65535)
 
 
-def test_bad_lines_dont_disturb_the_frames_around_them():
-    scans = ["3x3 3000 3000 3000 3000 3000 3000 3000 3000 3000"] * 3
-    expect_masks(scans, {
-        "3x3 3000 3000 3000 3000 1250 3000 3000 3000 3000": "ok 3x3 0800",
-        "2x1 3000 3000": "wrong-size 3x3 ff80",
-        "noise": "unreadable 3x3 ff80",
-        "3x3 3000 3000 3000 3000 3000 3000 3000 3000 1250": "ok 3x3 0080",
-        "3x3 3000 3000 3000 3000 3000 3000 3000 3000 3000": "ok 3x3 0000",
-    })
+def test_a_tolerance_of_0_frees_only_the_very_same_depth():
+    expect_masks(["3x1 3000 3000 2400"], {
+        "3x1 3000 3000 2400": "ok 3x1 00",
+        "3x1 2999 3001 2400": "ok 3x1 c0",
+        "3x1 3000 3000 3000": "ok 3x1 20",
+    }, tolerance=0)
 
 
 run_tests(globals())

@@ -18,11 +18,14 @@ expect_text() {
   grep -qF -- "$2" "$1" || { echo "expected '$2' in $1, but got: $(cat "$1")"; exit 1; }
 }
 
-# Expects a background file with these contents to be refused with this message.
+# Expects a background file with these contents to be refused with this message. Any further
+# arguments are options.
 expect_refused() {
   printf "$1" > damaged
-  expect_exit 2 "$PROGRAM" damaged < frames
-  expect_text err "$2"
+  message=$2
+  shift 2
+  expect_exit 2 "$PROGRAM" "$@" damaged < frames
+  expect_text err "$message"
   test ! -s out
 }
 
@@ -50,6 +53,14 @@ expect_refused '2x1 5 5mm\n' 'line 1: expected a depth'
 expect_refused '2x1 5 5\n2x1 5\n' 'line 2: expected one depth for each cell'
 expect_refused '2x1 5 5 5\n' 'line 1: expected one depth for each cell'
 expect_refused '65535x65535 5\n' 'line 1: expected one depth for each cell'
+expect_refused '2x1 3000 3000\n1x2 3000 3000\n' "line 2: the size isn't the same"
+
+# A bad file is reported before a window that doesn't fit.
+expect_refused '2x1 3000 3000\n2x1 3000 30' 'may have been cut off' --window 9x9+0+0
+
+expect_exit 2 "$PROGRAM" --deadline 0s floor < frames
+expect_text err deadline
+test ! -s out
 
 expect_exit 0 "$PROGRAM" --help
 expect_text out usage

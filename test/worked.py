@@ -154,4 +154,17 @@ def test_a_patch_doesnt_end_at_the_windows_edge():
     ], size="2x1")
 
 
+def test_a_held_person_in_the_row_below_the_window_has_a_margin_inside_it():
+    check("...... ......", "--window 3x1+3+0 --hold 1 --margin 1", [
+        ("...... ..P...", "80"), ("...... ......", "80"), ("...... ......", "00"),
+        ("...... .P....", "00"), ("...... .....P", "60"),
+    ], size="3x1")
+
+
+def test_a_patch_counts_its_cells_on_either_side_of_the_window():
+    check("......", "--window 2x1+3+0 --dropout 2", [
+        ("..P0..", "80"), ("..00..", "00"), ("....00", "00"), ("...000", "c0"),
+    ], size="2x1")
+
+
 run_tests(globals())
