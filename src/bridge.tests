@@ -1,16 +1,16 @@
 // These tests use the real library, except where `answer_next` stands in for one call.
 import grants
 import sim
-import ./background { Background, WrongSize }
+import ./background { Background, Model, WrongSize }
 
 const empty_aisle = "4x3 1000 1000 1000 1000 3000 3000 3000 3000 3000 3000 3000 2400\n"
 const person_in_aisle = "4x3 1000 1000 1000 1000 3000 3000 1250 3000 3000 3000 3000 2400\n"
 
-with Health = health.History(), Outage = trouble.Told()
+with Health = health.History()
 
 fn aisle_bridge() -> Bridge {
   learned = Background.learn(grants.readable("testdata/aisle.txt"), 50)
-  Bridge(Model.load(learned), "aisle.txt", 1m, 0)
+  Bridge(Library { model: Model.load(learned), file: "aisle.txt" }, 1m, 0)
 }
 
 fn Bridge.line_for(self, frame: Str) -> Text {
@@ -47,7 +47,7 @@ test "without a good answer, every cell is occupied, until the library is ready"
   expect bridge.line_for(empty_aisle) == "1 {status} 4x3 fff0\n"
   if status == "late" {
     expect bridge.line_for(person_in_aisle) == "1 late 4x3 fff0\n"
-    expect tasks.cancel_when(() => health.wait_for_check_to_end(), () => bridge.watch())
+    expect tasks.cancel_when(() => health.wait_for_watch_to_end(), () => bridge.library.watch())
   }
 
   expect bridge.line_for(person_in_aisle) == "1 ok 4x3 0200\n"

@@ -2,89 +2,74 @@
 must only panic explicitly
 
 import tasks
+import ./outcome { Outcome }
 import ./report { Fault }
+import ./trouble { Told, Trouble }
 
 const changed = tasks.Notify.new()
 
-pub shared port Health = History {
-  fault,
-  is_checking,
-  keeps_crashing,
-  note,
-  note_late,
-  note_ready,
-  note_stop,
-  try_again,
-}
+pub shared port Health = History { fault, is_watching, keeps_crashing, note, start_retry }
 
-// How many calls in a row have been stopped. The first may have been a crash, which the next call
-// will mend, so it takes two to know that rebuilds are failing. They're `crashing` if the latest
-// was lost with its process, and not refused.
-type Stops = zero | one | several | crashing
+// The run of failures so far. The first may have been a crash, which the next call will mend, so it
+// takes two to know that rebuilds are failing. They're `crashing` if the latest were lost with
+// their process, and not refused.
+type Failures = zero | one | several | crashing
 
-// How a wait for the library, and for any rebuild that it needs, came out.
-pub type Readiness = ready | failed | crashed | late
+// What `Library.watch` is waiting for, if anything.
+type Watch = idle | overdue_call | retry
 
-// Why `Bridge.watch` is waiting for the library, if it is.
-type Check = idle | overdue | retrying
-
-pub type History { stops: Stops = :zero, check: Check = :idle }
+// A run of failures may end before the outage does, since frames have to be let through to the
+// library before it can answer for one. So `told` can outlast `failures`.
+pub type History { failures: Failures = :zero, watch: Watch = :idle, told: Told = Told() }
 
 pub fn History.new() -> History { History {} }
 
 // What a frame gets in place of an answer, or none if the library should be asked.
 pub fn History.fault(self) -> Fault? {
-  if @check is :overdue { :late } else if @keeps_failing() { :down } else { none }
+  if @watch is :overdue_call { return :late }
+  if @failures is :several | :crashing { :down } else { none }
 }
 
-pub fn History.is_checking(self) -> Bool { @check is not :idle }
+pub fn History.is_watching(self) -> Bool { @watch is not :idle }
 
-fn History.keeps_failing(self) -> Bool { @stops is :several | :crashing }
+pub fn History.keeps_crashing(self) -> Bool { @failures is :crashing }
 
-pub fn History.keeps_crashing(self) -> Bool { @stops is :crashing }
-
-pub fn History.note(edit self, readiness: Readiness) {
-  match readiness {
-    :ready => @note_ready()
-    :failed => @note_stop()
-    :late => @note_late()
-    :crashed => {
-      @stops = :crashing
-      @set_check(:idle)
-    }
+// Every outcome is recorded here. It returns the troubles that standard error hasn't been told of.
+pub fn History.note(edit self, outcome: Outcome) -> List<Trouble> {
+  match outcome {
+    :answered => @settle(:zero)
+    // A frame's own wait ends no run of failures, since its comparison may be what keeps failing.
+    :ready(_) => if @is_watching() { @settle(:zero) }
+    :lost_comparison | :wrong_mask_size | :refused(_) | :malformed =>
+      @settle(if @failures is :zero { :one } else { :several })
+    :lost_rebuild => {}
+    :lost_two_rebuilds => @settle(:crashing)
+    :late => @set_watch(:overdue_call)
   }
+
+  @told.note(outcome)
 }
 
-pub fn History.note_late(edit self) { @set_check(:overdue) }
+// Has `Library.watch` try another rebuild.
+pub fn History.start_retry(edit self) { @set_watch(:retry) }
 
-pub fn History.note_ready(edit self) {
-  @stops = :zero
-  @set_check(:idle)
+// A call has ended, so there's nothing left to watch.
+fn History.settle(edit self, failures: Failures) {
+  @failures = failures
+  @set_watch(:idle)
 }
 
-pub fn History.note_stop(edit self) {
-  @stops = if @stops is :zero { :one } else { :several }
-  @set_check(:idle)
-}
-
-// Asks for another rebuild, and returns true, if they've been failing and none is under way.
-pub fn History.try_again(edit self) -> Bool {
-  if not @keeps_failing() or @is_checking() { return false }
-  @set_check(:retrying)
-  true
-}
-
-fn History.set_check(edit self, check: Check) {
-  if @check == check { return }
-  @check = check
+fn History.set_watch(edit self, watch: Watch) {
+  if @watch == watch { return }
+  @watch = watch
   changed.wake_all()
 }
 
 // These return false if they're canceled first.
-pub fn wait_for_check_to_start() -> Bool {
-  tasks.may_wait() and changed.wait_until(forever, () => Health.is_checking())
+pub fn wait_for_watch_to_start() -> Bool {
+  tasks.may_wait() and changed.wait_until(forever, () => Health.is_watching())
 }
 
-pub fn wait_for_check_to_end() -> Bool {
-  changed.wait_until(forever, () => not Health.is_checking())
+pub fn wait_for_watch_to_end() -> Bool {
+  changed.wait_until(forever, () => not Health.is_watching())
 }

@@ -12,12 +12,12 @@ import ./bridge { Bridge }
 import ./clearance { Clearance }
 import ./frame { Frame }
 import ./health { Health, History }
+import ./library { Library }
 import ./lines { lines_of, read_line, wait_for_line }
 import ./mask { is_mask_for, is_set }
 import ./messages { Writer }
 import ./report { Report, read_published }
 import ./start
-import ./trouble { Outage, Told }
 import ./window { Window }
 
 // Apart from --help, all input and output goes through one call of publish_frames, so its claims
@@ -237,10 +237,10 @@ fn main() -> u8 {
 
   // Dropping the bridge, or returning, would wait for the library to free its model, and exit with
   // 101 if it's hung. The library has nothing to save, so the program quits with the model open.
-  bridge = Bridge(model, file, options.deadline, options.dropout)
+  bridge = Bridge(Library { model, file }, options.deadline, options.dropout)
   writer.run_and_quit(() => {
-    with Health = History(), Outage = Told() {
-      tasks.cancel_when(() => run(bridge, options), () => bridge.watch())
+    with Health = History() {
+      tasks.cancel_when(() => run(bridge, options), () => bridge.library.watch())
     }
   })
 }
