@@ -52,12 +52,14 @@ Options is cli.Cli {
 
 type Failure = read_failed(io.Error) | write_failed(io.Error)
 
-// The runtime's own exit code for a panic.
-const crashed: u8 = 101
-
 spec fn ok_answer(assessed: Report?) -> List<u8>? {
   report = try assessed
   if report.fault is none { report.mask.bytes } else { none }
+}
+
+// The library's answer for each ok frame so far, within the call whose claim this is used in.
+spec fn ok_answers() -> [List<u8>] {
+  Bridge.assess.calls.filter_map(call => ok_answer(call.result))
 }
 
 // Each mask is written at once, so that none waits in a buffer for the next frame.
@@ -112,8 +114,7 @@ fn publish_frame(
   }
 
   // Holds come from the answer for each ok frame, and from nothing else.
-  claim clearance.answers
-    == old clearance.answers + Bridge.assess.calls.filter_map(call => ok_answer(call.result))
+  claim clearance.answers == old clearance.answers + ok_answers()
 
   claim if succeeds {
     io.write_stdout.calls.size == 1 and io.write_stdout never failed
@@ -153,8 +154,7 @@ fn publish_frames(
   claim before publish_frame(_, given, _, _, _, _) {
     given.hold == old clearance.hold
       and given.margin == old clearance.margin
-      and given.answers
-        == old clearance.answers + Bridge.assess.calls.filter_map(call => ok_answer(call.result))
+      and given.answers == ok_answers()
   }
 
   // No line is left without its mask.
@@ -166,8 +166,7 @@ fn publish_frames(
 
   var frame_number = 0
   while (read_line(edit input) catch e { fail Failure.read_failed(e) }) is some(line) {
-    invariant clearance.answers
-      == old clearance.answers + Bridge.assess.calls.filter_map(call => ok_answer(call.result))
+    invariant clearance.answers == ok_answers()
     invariant frame_number == publish_frame.calls.size
     invariant every contents: List<u8> {
       if io.holds(input.name, contents) {
@@ -223,16 +222,13 @@ fn run(bridge: Bridge, options: Options) -> u8 {
 
 fn main() -> u8 {
   // Nothing but `messages` can reach standard error once it has been taken over.
-  claim never uses Log except [cli.read, cli.report, Writer.write_all]
+  claim never uses Log except [cli.read, cli.report, Writer.keep_writing]
 
   options = cli.read<Options>("floorbridge") catch e { return cli.report(e) }
   writer = messages.take_over_stderr()
   file: LogLine = "{options.background}"
   model = start.load_model(options.background.path(), options.tolerance) catch failure {
-    writer.run_and_quit(() => match failure {
-      :refused(reason) => messages.report(2, "{file}: {system.unquoted_line(reason)}")
-      :crashed => messages.report(crashed, "the library crashed while it loaded {file}")
-    })
+    writer.run_and_quit(() => messages.report(failure.exit_code(), failure.message(file)))
   }
 
   // Dropping the bridge, or returning, would wait for the library to free its model, and exit with

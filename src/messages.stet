@@ -113,8 +113,9 @@ pub fn take_over_stderr() -> Writer {
   Writer { stream: kept }
 }
 
-// A write that fails is ignored, since there's nowhere left to report it.
-pub fn Writer.write_all(self) {
+// Writes each message as it comes, until the program quits. A write that fails is ignored, since
+// there's nowhere left to report it.
+pub fn Writer.keep_writing(self) {
   while changed.wait_for_item(() => Outbox.take_next()) is :ok(line) {
     if @stream is some(stream) { _ = Net.write(stream, line) } else { _ = Stderr.write(line) }
     Outbox.note_written()
@@ -126,9 +127,16 @@ fn quit(exit_code: u8) -> never {
   tasks.quit(exit_code)
 }
 
+// `cores.each` makes call 0 on the caller's thread, and starts a thread for each of the others,
+// even on a machine with one core. Call 0 returns at once, which leaves this thread to its other
+// tasks. Only main's own task may call this, and in a `tasks.all` that's the first function.
+inline fn on_another_thread(work: concurrent fn()) {
+  cores.each(2, call_number => if call_number == 1 { work() })
+}
+
 // Runs `program` on another thread, since the stream can't leave this one, and writes messages
 // meanwhile. Then it quits with that exit code.
 pub fn Writer.run_and_quit(self, program: concurrent fn() -> u8) -> never {
-  _ = tasks.all(() => cores.each(2, core => if core == 1 { quit(program()) }), () => @write_all())
+  _ = tasks.all(() => on_another_thread(() => quit(program())), () => @keep_writing())
   panic("the program has quit")
 }

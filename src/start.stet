@@ -5,6 +5,7 @@ import glue
 import grants
 import io
 import reopen
+import system
 import tasks
 import ./background { Background, Learned, Model, NotGranted }
 
@@ -17,7 +18,20 @@ const in_no_folder = "it isn't saved in any folder, so the library couldn't be r
 const never_granted =
   "the library's sandbox can't open it, as when a link is changed during the start"
 
-pub type StartFailure = refused(Text) | crashed
+pub type StartFailure = refused(Text) | lost_load
+
+pub table StartFailure.exit_code(self) -> u8 {
+  :refused(_) => 2
+  :lost_load  => 101  // This is the runtime's own exit code for a panic.
+}
+
+// `file` is the background file's name.
+pub fn StartFailure.message(self, file: LogLine) -> LogLine {
+  match self {
+    :refused(reason) => "{file}: {system.unquoted_line(reason)}"
+    :lost_load => "the library crashed while it loaded {file}"
+  }
+}
 
 // As with a pipe from the shell, or a file that's open but has been removed. One that's replaced
 // just then can seem so too, which is why this looks twice.
@@ -41,7 +55,7 @@ fn try_to_learn(file: Path, tolerance: u16) -> Learned fails StartFailure | NotG
   tasks.isolated(() => Background.learn(grants.readable(file), tolerance)) catch failure {
     match failure {
       glue.LibraryError(e) => fail StartFailure.refused(e.message)
-      tasks.StopReport(_) => fail StartFailure.crashed
+      tasks.StopReport(_) => fail StartFailure.lost_load
       NotGranted(e) => fail e
     }
   }
