@@ -3,7 +3,7 @@
 the mask that it had at the start, and is ok just when the file holds what it held then."""
 import random
 
-from driver import Bridge, frame_line, overwrite, save, wait_until
+from driver import Bridge, frame_line, overwrite, read_log, save, wait_until
 
 DEPTHS = [0, 1250, 2950, 3000, 3000, 3000, 3000, 3050]
 
@@ -36,7 +36,7 @@ def check_history(rng, width, height):
     learned = "".join(scans)
     save("floor", learned)
 
-    with open("log", "w") as log, Bridge("floor", stderr=log) as bridge:
+    with Bridge("floor", keeps_log=True) as bridge:
         answers = [bridge.ask(frame) for frame in frames]
         assert all(answer.startswith("ok ") for answer in answers)
         down = bridge.ask("\n").replace("unreadable", "down")
@@ -56,13 +56,8 @@ def check_history(rng, width, height):
                 wait_until(lambda: says_it_has_changed(read_log()[logged:]))
 
 
-def read_log():
-    with open("log", encoding="utf-8") as log:
-        return log.read()
-
-
 def says_it_has_changed(log):
-    return "the file has changed" in log and "a restart will learn it" in log
+    return any("the file has changed, and a restart will learn it" in line for line in log)
 
 
 rng = random.Random(1)

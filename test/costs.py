@@ -6,6 +6,7 @@ import subprocess
 import time
 
 from driver import Bridge, frame_line, run_tests, save
+from floors import FLOOR, NO_READING, PERSON
 
 WIDTH, HEIGHT = 640, 480
 
@@ -19,7 +20,7 @@ rng = random.Random(1)
 
 
 def draw_frame(floor, people, gaps):
-    depths = rng.choices([3000, 1250, 0], [floor, people, gaps], k=WIDTH * HEIGHT)
+    depths = rng.choices([FLOOR, PERSON, NO_READING], [floor, people, gaps], k=WIDTH * HEIGHT)
     return frame_line(WIDTH, HEIGHT, depths)
 
 

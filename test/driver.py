@@ -1,8 +1,9 @@
-"""Drives the built program, $PROGRAM, one frame at a time. The scripts beside this file use it."""
+"""Drives the built program, $PROGRAM. The scripts beside this file use it."""
 import glob
 import os
 import signal
 import subprocess
+import tempfile
 import threading
 import time
 
@@ -36,6 +37,12 @@ def stall_rebuilds(path):
     os.mkfifo(path)
 
 
+def read_log():
+    """Returns the lines that the latest Bridge with `keeps_log` has written to standard error."""
+    with open("log", encoding="utf-8") as log:
+        return [line.removesuffix("\n") for line in log]
+
+
 def wait_until(is_done):
     limit = time.monotonic() + 60
     while not is_done():
@@ -59,18 +66,32 @@ def has_ended(pid):
 
 
 def run_tests(names):
+    """Runs each test in an empty folder of its own."""
+    top = os.getcwd()
     for name, test in list(names.items()):
         if name.startswith("test_"):
             print(name, flush=True)
+            os.chdir(tempfile.mkdtemp(dir=top))
             test()
 
 
+def run_once(*arguments, frames, **settings):
+    """Runs the program to the end of these frames. Returns its exit code, masks and messages."""
+    run = subprocess.run([os.environ["PROGRAM"], "--deadline", "1m", *arguments],
+                         input=frames, capture_output=True, text=True, timeout=60, **settings)
+    return run.returncode, run.stdout, run.stderr
+
+
 class Bridge:
-    def __init__(self, *arguments, deadline="1m", time_limit=None, **settings):
+    """Runs the program one frame at a time."""
+
+    def __init__(self, *arguments, deadline="1m", time_limit=None, keeps_log=False, **settings):
         """With a deadline of None, the program uses its default. It's killed after any time limit,
         so that a test fails and doesn't hang. The settings are for Popen."""
         self.received = 0
         options = ["--deadline", deadline] if deadline else []
+        if keeps_log:
+            settings["stderr"] = open("log", "w")
         self.process = subprocess.Popen(
             [os.environ["PROGRAM"], *options, *arguments],
             stdin=subprocess.PIPE, stdout=subprocess.PIPE, text=True, **settings)

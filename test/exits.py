@@ -4,38 +4,29 @@ import os
 import signal
 import subprocess
 
-from driver import Bridge, has_ended, run_tests, save, stall_rebuilds, wait_until
-
-EMPTY = "3x1 3000 3000 1000\n"
-LATE = "late 3x1 e0"
+from driver import Bridge, has_ended, run_tests, stall_rebuilds, wait_until
+from floors import EMPTY_FRAME, LATE, start
 
 # The runtime would wait 10 s or more for a hung library. This leaves room for a busy machine.
 PROMPTLY = 5
 
 
-def start():
-    save("floor", EMPTY)
-    bridge = Bridge("floor", deadline="1s")
-    bridge.expect(EMPTY, "ok 3x1 00")
-    return bridge
-
-
 def test_the_end_of_input_exits_with_0_and_leaves_no_library_behind():
     for late_frames in (0, 1):
-        with start() as bridge:
+        with start(deadline="1s") as bridge:
             library = bridge.hang_library()
             for _ in range(late_frames):
-                bridge.expect(EMPTY, LATE)
+                bridge.expect(EMPTY_FRAME, LATE)
             bridge.process.stdin.close()
             assert bridge.process.wait(PROMPTLY) == 0
             wait_until(lambda: has_ended(library))
 
 
 def test_the_end_of_input_exits_with_0_during_a_rebuild_that_never_ends():
-    with start() as bridge:
+    with start(deadline="1s") as bridge:
         stall_rebuilds("floor")
         bridge.crash_library()
-        bridge.expect(EMPTY, LATE)
+        bridge.expect(EMPTY_FRAME, LATE)
         library = bridge.library()
         bridge.process.stdin.close()
         assert bridge.process.wait(PROMPTLY) == 0
@@ -43,11 +34,11 @@ def test_the_end_of_input_exits_with_0_during_a_rebuild_that_never_ends():
 
 
 def test_a_planner_that_goes_away_exits_with_3():
-    bridge = start()
+    bridge = start(deadline="1s")
     try:
         library = bridge.hang_library()
         bridge.process.stdout.close()
-        bridge.send(EMPTY)
+        bridge.send(EMPTY_FRAME)
         assert bridge.process.wait(PROMPTLY) == 3
         wait_until(lambda: has_ended(library))
     finally:
@@ -65,12 +56,12 @@ def test_a_crash_in_the_first_load_exits_with_101_and_says_so():
 
 
 def test_losing_the_supervisor_exits_with_101_and_frees_no_cell():
-    bridge = start()
+    bridge = start(deadline="1s")
     try:
         library = bridge.library()
         os.kill(bridge.supervisor(), signal.SIGKILL)
         wait_until(lambda: has_ended(library))
-        published, _ = bridge.process.communicate(EMPTY, PROMPTLY)
+        published, _ = bridge.process.communicate(EMPTY_FRAME, PROMPTLY)
         assert (published, bridge.process.returncode) == ("", 101)
     finally:
         bridge.process.kill()

@@ -6,16 +6,16 @@ import signal
 import time
 
 from driver import Bridge, frame_line, run_tests, save
-
-FLOOR, PERSON = 3000, 1300
+from floors import FLOOR, PERSON
 
 
 class Stream:
     """Frames that all differ, so that an answer for one can't pass for another's. People stand in
     the first 16 cells, where they spell the frame's number in binary."""
 
-    def __init__(self, bridge, width, height):
-        self.bridge, self.width, self.height = bridge, width, height
+    def __init__(self, width, height):
+        save("floor", frame_line(width, height, [FLOOR] * (width * height)))
+        self.bridge, self.width, self.height = Bridge("floor", deadline=None), width, height
 
     def next_status(self):
         """Sends a frame, checks that its mask is prompt and right, and returns the status."""
@@ -46,15 +46,9 @@ class Stream:
             assert set(self.faults_until_ok()) <= {"late"}
 
 
-def start(width, height):
-    save("floor", frame_line(width, height, [FLOOR] * (width * height)))
-    bridge = Bridge("floor", deadline=None)
-    return bridge, Stream(bridge, width, height)
-
-
 def test_a_library_that_stays_hung_is_rebuilt_once_its_killed():
-    bridge, stream = start(8, 2)
-    with bridge:
+    stream = Stream(8, 2)
+    with stream.bridge as bridge:
         stream.expect_answers()
         bridge.hang_library()
         for _ in range(5000):
@@ -65,8 +59,8 @@ def test_a_library_that_stays_hung_is_rebuilt_once_its_killed():
 
 
 def test_a_library_that_hangs_with_large_frames_unread_can_wake_or_be_killed():
-    bridge, stream = start(640, 480)
-    with bridge:
+    stream = Stream(640, 480)
+    with stream.bridge as bridge:
         stream.expect_answers()
         for ending in (signal.SIGCONT, signal.SIGKILL):
             library = bridge.hang_library()

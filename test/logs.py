@@ -3,10 +3,8 @@
 import os
 import random
 
-from driver import Bridge, link, overwrite, run_tests, save
-
-FLOOR, PERSON = "2x1 3000 3000\n", "2x1 1250 3000\n"
-OK, DOWN = "ok 2x1 80", "down 2x1 c0"
+from driver import Bridge, link, overwrite, read_log, run_tests, save
+from floors import DOWN, EMPTY_FRAME, PERSON_FRAME, PERSON_OK
 
 CRASHED = "floorbridge: the library crashed"
 REFUSED = "floorbridge: the library can't be rebuilt: floor: "
@@ -18,41 +16,37 @@ ELSEWHERE = ("floorbridge: floor now leads to another file, "
              "which isn't read until the bridge is restarted")
 
 
-def read_log():
-    with open("log", encoding="utf-8") as log:
-        return log.read().splitlines()
-
-
 def test_300_frames_with_the_file_missing_or_changed_give_the_reason_once():
-    for spoil, reason in [(os.remove, MISSING), (lambda path: save(path, PERSON), CHANGED)]:
-        save("floor", FLOOR)
-        with open("log", "w") as log, Bridge("floor", stderr=log) as bridge:
-            bridge.expect(PERSON, OK)
+    for spoil, reason in [(os.remove, MISSING), (lambda path: save(path, PERSON_FRAME), CHANGED)]:
+        save("floor", EMPTY_FRAME)
+        with Bridge("floor", keeps_log=True) as bridge:
+            bridge.expect(PERSON_FRAME, PERSON_OK)
             spoil("floor")
             bridge.crash_library()
             for _ in range(300):
-                bridge.expect(PERSON, DOWN)
-            save("floor", FLOOR)
-            bridge.expect(PERSON, OK)
+                bridge.expect(PERSON_FRAME, DOWN)
+            save("floor", EMPTY_FRAME)
+            bridge.expect(PERSON_FRAME, PERSON_OK)
 
         assert read_log() == [CRASHED, reason], f"{len(read_log())} lines: {read_log()[:4]}"
 
 
 def test_a_link_in_the_files_place_is_given_as_the_reason():
-    save("floor", FLOOR)
-    save("other", FLOOR)
-    with open("log", "w") as log, Bridge("floor", stderr=log) as bridge:
-        bridge.expect(PERSON, OK)
+    save("floor", EMPTY_FRAME)
+    save("other", EMPTY_FRAME)
+    with Bridge("floor", keeps_log=True) as bridge:
+        bridge.expect(PERSON_FRAME, PERSON_OK)
         link("floor", "other")
         bridge.crash_library()
-        bridge.expect(PERSON, DOWN)
+        bridge.expect(PERSON_FRAME, DOWN)
 
     assert read_log() == [CRASHED, ELSEWHERE, REFUSED + "its place now has a link in it"]
 
 
 def change_file(rng):
     """Returns why a rebuild would now be refused, or None if the old contents are back."""
-    contents = {None: FLOOR, CHANGED: f"2x1 1 {rng.randrange(9999)}\n", DAMAGED: FLOOR[:-1]}
+    changed = f"2x1 1 {rng.randrange(9999)}\n"
+    contents = {None: EMPTY_FRAME, CHANGED: changed, DAMAGED: EMPTY_FRAME[:-1]}
     reason = rng.choice([None, MISSING, UNREADABLE, CHANGED, CHANGED, DAMAGED, DAMAGED])
     if os.path.isdir("saved"):
         os.rmdir("saved")
@@ -66,12 +60,12 @@ def change_file(rng):
 
 
 def check_history(rng):
-    save("saved", FLOOR)
-    save("other", FLOOR)
+    save("saved", EMPTY_FRAME)
+    save("other", EMPTY_FRAME)
     link("floor", "saved")
     outages = []
-    with open("log", "w") as log, Bridge("floor", stderr=log) as bridge:
-        bridge.expect(PERSON, OK)
+    with Bridge("floor", keeps_log=True) as bridge:
+        bridge.expect(PERSON_FRAME, PERSON_OK)
         for _ in range(5):
             name_leads_to = rng.choice(["saved", "other"])
             link("floor", name_leads_to)
@@ -85,11 +79,11 @@ def check_history(rng):
                 given = given | {reason} if stays_changed else {reason}
                 for _ in range(rng.randint(1, 5)):
                     if rng.random() < 0.1:  # This starts no new outage.
-                        bridge.expect(PERSON, DOWN)
+                        bridge.expect(PERSON_FRAME, DOWN)
                         bridge.crash_library()
-                    bridge.expect(PERSON, DOWN)
+                    bridge.expect(PERSON_FRAME, DOWN)
 
-            bridge.expect(PERSON, OK)
+            bridge.expect(PERSON_FRAME, PERSON_OK)
             outages.append(lines)
 
     assert read_log() == sum(outages, []), f"expected {outages}, but got {read_log()}"

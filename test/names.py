@@ -4,20 +4,12 @@ import os
 import random
 import subprocess
 
-from driver import Bridge, link, run_tests, save
-
-FLOOR, PERSON = "2x1 3000 3000\n", "2x1 1250 3000\n"
-STARTED = (0, "1 ok 2x1 80\n", "")
+from driver import Bridge, link, read_log, run_once, run_tests, save
+from floors import DOWN, EMPTY_FRAME, EMPTY_OK, GOOD_RUN, PERSON_FRAME, PERSON_OK, run_on
 
 LINE_BREAK = "the library's sandbox can't be given a name with a line break in it"
 NO_PLACE = "it isn't saved in any folder, so the library couldn't be rebuilt from it"
 DEVICE_FOLDER = "which is in /dev, /proc or /sys"
-
-
-def start(name, *options, frames=PERSON, **settings):
-    run = subprocess.run([os.environ["PROGRAM"], "--deadline", "1m", *options, "--", name],
-                         input=frames, capture_output=True, text=True, timeout=60, **settings)
-    return run.returncode, run.stdout, run.stderr
 
 
 def expect_refused(result, reason):
@@ -25,50 +17,51 @@ def expect_refused(result, reason):
     assert (code, masks, log.count("\n")) == (2, "", 1) and reason in log, result
 
 
-def save_in_folder(path, text=FLOOR):
+def save_in_folder(path, text=EMPTY_FRAME):
     os.makedirs(os.path.dirname(path) or ".", exist_ok=True)
     save(path, text)
 
 
 def test_names_with_accents_punctuation_or_two_dots_work():
     accents, punctuation = "all\u00e9e 3/\u00e9t\u00e9 1.txt", "a\\nb;%s*.txt"
-    save_in_folder(accents, FLOOR * 3)
-    assert start(accents, frames=PERSON + FLOOR) == (0, "1 ok 2x1 80\n2 ok 2x1 00\n", "")
-    save(punctuation, FLOOR)
-    assert start(punctuation, frames="2x1 3000 1250\n") == (0, "1 ok 2x1 40\n", "")
-    save_in_folder("old/floor.txt", PERSON)
+    save_in_folder(accents, EMPTY_FRAME * 3)
+    masks = f"1 {PERSON_OK}\n2 {EMPTY_OK}\n"
+    assert run_once(accents, frames=PERSON_FRAME + EMPTY_FRAME) == (0, masks, "")
+    save(punctuation, EMPTY_FRAME)
+    assert run_once(punctuation, frames="2x1 3000 1250\n") == (0, "1 ok 2x1 40\n", "")
+    save_in_folder("old/floor.txt", PERSON_FRAME)
     save_in_folder("new/floor.txt")
-    assert start("old/../new/floor.txt") == STARTED
+    assert run_on("old/../new/floor.txt") == GOOD_RUN
 
 
 def test_a_missing_file_or_a_folder_is_refused_by_name():
     save_in_folder("scans/floor.txt")
-    expect_refused(start("gone.txt"), "gone.txt: No such file")
-    expect_refused(start("no\nsuch.txt"), "such.txt: ")
-    expect_refused(start("scans"), "scans: the file can't be read")
+    expect_refused(run_on("gone.txt"), "gone.txt: No such file")
+    expect_refused(run_on("no\nsuch.txt"), "such.txt: ")
+    expect_refused(run_on("scans"), "scans: the file can't be read")
 
 
 def test_a_background_with_no_readings_loads_and_frees_no_cell():
     save("dark", "2x1 0 0\n" * 3)
     masks = "1 ok 2x1 c0\n2 ok 2x1 c0\n"
-    assert start("dark", "--dropout", "2", frames=FLOOR + "2x1 0 0\n") == (0, masks, "")
+    assert run_once("--dropout", "2", "dark", frames=EMPTY_FRAME + "2x1 0 0\n") == (0, masks, "")
 
 
 def test_a_name_with_a_line_break_is_refused_for_that():
     for name in ("a\nb", "c\nd/floor"):
         save_in_folder(name)
-        expect_refused(start(name), LINE_BREAK)
+        expect_refused(run_on(name), LINE_BREAK)
 
 
 def test_a_name_in_latin_1_works():
     name = os.fsdecode(b"\xe9t\xe9")
-    save(name, FLOOR)
-    assert start(name) == STARTED, start(name)
+    save(name, EMPTY_FRAME)
+    assert (result := run_on(name)) == GOOD_RUN, result
 
 
 def test_a_pipe_from_the_shell_is_refused_for_that():
-    save("floor", FLOOR)
-    run = subprocess.run(["bash", "-c", '"$PROGRAM" <(cat floor)'], input=PERSON,
+    save("floor", EMPTY_FRAME)
+    run = subprocess.run(["bash", "-c", '"$PROGRAM" <(cat floor)'], input=PERSON_FRAME,
                          capture_output=True, text=True, timeout=60)
     expect_refused((run.returncode, run.stdout, run.stderr), NO_PLACE)
 
@@ -93,32 +86,31 @@ def test_any_name_works_through_an_outage_unless_it_has_a_line_break():
         cwd, name = rng.choice([(top, f"{folder}/{file}"), (f"{top}/{folder}", file),
                                 (top, f"{alias}.link"), (".", os.path.abspath(path))])
         if "\n" in name:
-            expect_refused(start(name, cwd=cwd), LINE_BREAK)
+            expect_refused(run_on(name, cwd=cwd), LINE_BREAK)
             continue
 
-        with open("log", "w") as log, Bridge("--", name, cwd=cwd, stderr=log) as bridge:
-            bridge.expect(PERSON, "ok 2x1 80")
+        with Bridge("--", name, cwd=cwd, keeps_log=True) as bridge:
+            bridge.expect(PERSON_FRAME, PERSON_OK)
             os.remove(path)
             bridge.crash_library()
-            bridge.expect(PERSON, "down 2x1 c0")
-            save(path, FLOOR)
-            bridge.expect(PERSON, "ok 2x1 80")
+            bridge.expect(PERSON_FRAME, DOWN)
+            save(path, EMPTY_FRAME)
+            bridge.expect(PERSON_FRAME, PERSON_OK)
 
-        with open("log", encoding="utf-8") as log:
-            _crash, reason = log
-            assert reason.endswith(": No such file or directory\n"), reason
+        _crash, reason = read_log()
+        assert reason.endswith(": No such file or directory"), reason
 
 
 def test_any_name_for_an_open_file_is_refused_with_a_true_reason():
     """The library's process has other open files than the bridge's, under the same names."""
     def pipe():
         reader, writer = os.pipe()
-        os.write(writer, FLOOR.encode())
+        os.write(writer, EMPTY_FRAME.encode())
         os.close(writer)
         return reader
 
     def saved_file():
-        save("floor", FLOOR)
+        save("floor", EMPTY_FRAME)
         return os.open("floor", os.O_RDONLY)
 
     def removed_file():
@@ -131,10 +123,10 @@ def test_any_name_for_an_open_file_is_refused_with_a_true_reason():
             descriptor = make()
             link("alias", f"{folder}/{descriptor}")
             for name in (f"{folder}/{descriptor}", "alias"):
-                expect_refused(start(name, pass_fds=[descriptor]), reason)
+                expect_refused(run_on(name, pass_fds=[descriptor]), reason)
 
-    expect_refused(start("/dev/stdin"), NO_PLACE)
-    expect_refused(start("/dev/null"), DEVICE_FOLDER)
+    expect_refused(run_on("/dev/stdin"), NO_PLACE)
+    expect_refused(run_on("/dev/null"), DEVICE_FOLDER)
 
 
 run_tests(globals())

@@ -7,8 +7,7 @@ import random
 import signal
 
 from driver import Bridge, frame_line, overwrite, save, stall_rebuilds
-
-FLOOR, PERSON, NOTHING = 3000, 1250, 0
+from floors import FLOOR, NO_READING, PERSON
 
 
 def around(cell):
@@ -31,7 +30,7 @@ class Plain:
         self.rng, self.width, self.height = rng, width, height
         self.cells = list(itertools.product(range(height), range(width)))
         unlearned = rng.choice([0, 0, 0.05])
-        self.floor = {cell: NOTHING if rng.random() < unlearned else FLOOR for cell in self.cells}
+        self.floor = {cell: NO_READING if rng.random() < unlearned else FLOOR for cell in self.cells}
         self.dropout = rng.choice([0, 1, 2, 3, 5, 8, width * height - 1, width * height, 65535])
         self.hold = rng.choice([0, 0, 1, 2, 3, 7, 65535])
         self.margin = rng.choice([0, 0, 0, 1, 1, 2, 3, 8, width - 1, height - 1, 65535])
@@ -56,13 +55,13 @@ class Plain:
 
     def draw_frame(self):
         weights = [1, self.rng.choice([0, 0, 0.02, 0.1]), self.rng.choice([0, 0.05, 0.3, 1, 50])]
-        depths = self.rng.choices([FLOOR, PERSON, NOTHING], weights, k=len(self.cells))
+        depths = self.rng.choices([FLOOR, PERSON, NO_READING], weights, k=len(self.cells))
         return dict(zip(self.cells, depths))
 
     def answer(self, frame):
         def is_dropout(patch):
             return (len(patch) <= self.dropout and len(patch) < len(self.cells)
-                    and all(frame[cell] == NOTHING and self.floor[cell] == FLOOR for cell in patch))
+                    and all(frame[cell] == NO_READING and self.floor[cell] == FLOOR for cell in patch))
 
         occupied = {cell for cell in self.cells if (frame[cell], self.floor[cell]) != (FLOOR, FLOOR)}
         return {cell for patch in patches(occupied) if not is_dropout(patch) for cell in patch}
@@ -133,7 +132,7 @@ def check_troubles(rng, has_window=False):
     if has_window:
         plain.add_window()
     save("floor", plain.line(plain.floor))
-    with open("log", "w") as log, Bridge("floor", *plain.options, deadline="200ms", stderr=log) as bridge:
+    with Bridge("floor", *plain.options, deadline="200ms", keeps_log=True) as bridge:
         troubles = Troubles(plain, bridge)
         kinds = [troubles.reject, troubles.crash, troubles.fail_rebuilds, troubles.stall_a_rebuild,
                  troubles.hang]

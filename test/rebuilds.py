@@ -8,10 +8,10 @@ import shutil
 import tempfile
 
 from driver import Bridge, frame_line, link, save
+from floors import FLOOR, RACK
 
-FLOOR, RACK = 3000, 1000
-EMPTY = frame_line(16, 1, [FLOOR] * 16)
-DOWN = "down 16x1 ffff"
+BARE_ROW = frame_line(16, 1, [FLOOR] * 16)
+ROW_DOWN = "down 16x1 ffff"
 
 # The saved file is scans/floor. These are the folder that the bridge starts in, and its name there.
 NAMES = [
@@ -24,7 +24,7 @@ serial_numbers = itertools.count(1)
 
 
 def new_scan():
-    """Its racks spell a new number in binary, so the mask for EMPTY shows which scan was learned."""
+    """Its racks spell a new number in binary, so the mask for BARE_ROW shows which scan was learned."""
     bits = f"{next(serial_numbers):016b}"
     return frame_line(16, 1, [RACK if bit == "1" else FLOOR for bit in bits])
 
@@ -70,10 +70,10 @@ def check_history(rng, top, folder, name):
     for path, target in LINKS.items():
         link(path, target)
 
-    with open("log", "w") as log, Bridge(name, cwd=folder, stderr=log) as bridge:
+    with Bridge(name, cwd=folder, keeps_log=True) as bridge:
         history = [f"start with {name} in {folder}"]
         expected = answer_from(saved)
-        bridge.expect(EMPTY, expected)
+        bridge.expect(BARE_ROW, expected)
 
         for is_last in (False, False, False, True):
             if is_last:  # Whatever came before, it's enough to put the first file back where it was.
@@ -82,13 +82,13 @@ def check_history(rng, top, folder, name):
             else:
                 history.append(change_something(rng, top, learned))
 
-            if expected != DOWN:  # While the library is down, each frame tries a rebuild anyway.
+            if expected != ROW_DOWN:  # While the library is down, each frame tries a rebuild anyway.
                 bridge.crash_library()
 
             # Links are followed once, at the start. So only what's now at `saved` counts.
             is_there = os.path.isfile(saved) and os.path.realpath(saved) == saved
-            expected = answer_from(saved) if is_there and open(saved).read() == learned else DOWN
-            assert bridge.ask(EMPTY) == expected, history
+            expected = answer_from(saved) if is_there and open(saved).read() == learned else ROW_DOWN
+            assert bridge.ask(BARE_ROW) == expected, history
 
 
 rng = random.Random(1)

@@ -12,10 +12,10 @@ import termios
 import threading
 import time
 
-from camera import DOWN, OK, SCAN, expect_no_backlog
+import camera
+from camera import SCAN, expect_no_backlog
 from driver import Bridge, link, overwrite, run_tests, save
-
-FLOOR, PERSON = "2x1 3000 3000\n", "2x1 1250 3000\n"
+from floors import DOWN, EMPTY_FRAME, PERSON_FRAME, PERSON_OK
 
 # A mask of this size takes a few milliseconds, and the runtime would wait 250 for standard error.
 SLOWEST = 0.2
@@ -101,12 +101,12 @@ def full_disk(_room):
 
 # What may happen to the file before a crash, and the mask that follows.
 TROUBLES = [
-    (lambda: None, "ok 2x1 80"),
-    (lambda: save("floor", FLOOR), "ok 2x1 80"),
-    (lambda: link("name", "other"), "ok 2x1 80"),
-    (lambda: os.remove("floor"), "down 2x1 c0"),
-    (lambda: save("floor", PERSON), "down 2x1 c0"),
-    (lambda: overwrite("floor", ""), "down 2x1 c0"),
+    (lambda: None, PERSON_OK),
+    (lambda: save("floor", EMPTY_FRAME), PERSON_OK),
+    (lambda: link("name", "other"), PERSON_OK),
+    (lambda: os.remove("floor"), DOWN),
+    (lambda: save("floor", PERSON_FRAME), DOWN),
+    (lambda: overwrite("floor", ""), DOWN),
 ]
 
 
@@ -114,22 +114,22 @@ def slowest_mask(rng, stderr):
     """Checks every mask through more outages than any stream has room to tell of."""
     def time_mask(expected):
         sent = time.monotonic()
-        bridge.expect(PERSON, expected)
+        bridge.expect(PERSON_FRAME, expected)
         times.append(time.monotonic() - sent)
 
     times = []
-    save("floor", FLOOR)
-    save("other", FLOOR)
+    save("floor", EMPTY_FRAME)
+    save("other", EMPTY_FRAME)
     link("name", "floor")
     with Bridge("name", stderr=stderr, time_limit=30) as bridge:
-        time_mask("ok 2x1 80")
+        time_mask(PERSON_OK)
         for trouble, expected in rng.choices(TROUBLES, k=80):
             trouble()
             bridge.crash_library()
             time_mask(expected)
-            save("floor", FLOOR)
+            save("floor", EMPTY_FRAME)
             link("name", "floor")
-            time_mask("ok 2x1 80")
+            time_mask(PERSON_OK)
 
     return max(times)
 
@@ -158,7 +158,7 @@ def test_no_message_lands_inside_a_mask_if_they_share_a_stream():
 
     save("floor", SCAN)
     with Bridge("floor", stderr=subprocess.STDOUT, time_limit=100) as bridge:
-        bridge.expect(SCAN, OK)
+        bridge.expect(SCAN, camera.OK)
         bridge.crash_library()
         threading.Thread(target=run_camera, daemon=True).start()
         output = ""
@@ -167,7 +167,7 @@ def test_no_message_lands_inside_a_mask_if_they_share_a_stream():
             time.sleep(0.01)
 
     masks = [line for line in output.splitlines() if not line.startswith("floorbridge: ")]
-    assert masks == [f"{number} {DOWN}" for number in range(2, 62)], "a mask was broken up"
+    assert masks == [f"{number} {camera.DOWN}" for number in range(2, 62)], "a mask was broken up"
     assert "the file has changed" in output
 
 

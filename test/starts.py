@@ -8,17 +8,10 @@ import threading
 import time
 
 from driver import Bridge, link, run_tests, save
+from floors import DOWN, EMPTY_FRAME, GOOD_RUN, PERSON_FRAME, PERSON_OK, run_on
 
-FLOOR, PERSON = "2x1 3000 3000\n", "2x1 1250 3000\n"
-STARTED = (0, "1 ok 2x1 80\n", "")
 MOVED = (2, "", "floorbridge: name: the library's sandbox can't open it, as when a link is changed "
                 "during the start\n")
-
-
-def start(name):
-    run = subprocess.run([os.environ["PROGRAM"], "--deadline", "1m", name], input=PERSON,
-                         capture_output=True, text=True, timeout=60)
-    return run.returncode, run.stdout, run.stderr
 
 
 @contextlib.contextmanager
@@ -39,50 +32,50 @@ def every(interval, change):
 
 
 def test_500_starts_while_an_identical_copy_is_renamed_over_the_file():
-    save("floor", FLOOR)
-    with every(0.1, lambda: save("floor", FLOOR)):
-        failures = [result for _ in range(500) if (result := start("floor")) != STARTED]
+    save("floor", EMPTY_FRAME)
+    with every(0.1, lambda: save("floor", EMPTY_FRAME)):
+        failures = [result for _ in range(500) if (result := run_on("floor")) != GOOD_RUN]
     assert not failures, f"{len(failures)} failed, as in {failures[0]}"
 
 
 def test_a_start_learns_one_whole_file_and_rebuilds_need_that_one():
     """A mix of these files would give another mask."""
-    contents = {"ok 2x1 80": FLOOR * 1001, "ok 2x1 40": "2x1 1250 1250\n" * 1001}
+    contents = {PERSON_OK: EMPTY_FRAME * 1001, "ok 2x1 40": "2x1 1250 1250\n" * 1001}
     rng = random.Random(1)
     for interval in [0.002, 0.005, 0.02] * 40:
-        save("floor", contents["ok 2x1 80"])
+        save("floor", contents[PERSON_OK])
         with Bridge("floor", stderr=subprocess.DEVNULL, time_limit=60) as bridge:
             with every(interval, lambda: save("floor", rng.choice([*contents.values()]))):
-                answer = bridge.ask(PERSON)
+                answer = bridge.ask(PERSON_FRAME)
             assert answer in contents, answer
 
             for mask, text in contents.items():
                 if mask != answer:
                     save("floor", text)
             bridge.crash_library()
-            bridge.expect(PERSON, "down 2x1 c0")
+            bridge.expect(PERSON_FRAME, DOWN)
             save("floor", contents[answer])
-            bridge.expect(PERSON, answer)
+            bridge.expect(PERSON_FRAME, answer)
 
 
 def test_no_change_at_any_moment_of_a_start_makes_it_crash_or_hang():
     """The sandbox is fixed before the program begins, so it can't follow a link that's changed."""
     os.mkdir("scans")
     changes = [
-        (lambda: save("scans/floor", FLOOR), [STARTED]),
-        (lambda: link("name", "scans/floor"), [STARTED]),
-        (lambda: link("name", "other"), [STARTED, MOVED]),
-        (lambda: save("name", FLOOR), [STARTED, MOVED]),
+        (lambda: save("scans/floor", EMPTY_FRAME), [GOOD_RUN]),
+        (lambda: link("name", "scans/floor"), [GOOD_RUN]),
+        (lambda: link("name", "other"), [GOOD_RUN, MOVED]),
+        (lambda: save("name", EMPTY_FRAME), [GOOD_RUN, MOVED]),
     ]
 
     rng = random.Random(1)
-    save("other", FLOOR)
+    save("other", EMPTY_FRAME)
     for change, allowed in changes * 100:
-        save("scans/floor", FLOOR)
+        save("scans/floor", EMPTY_FRAME)
         link("name", "scans/floor")
         changer = threading.Timer(rng.uniform(0, 0.005), change)
         changer.start()
-        result = start("name")
+        result = run_on("name")
         changer.join()
         assert result in allowed, result
 

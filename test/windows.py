@@ -3,7 +3,8 @@
 import random
 
 from driver import Bridge, frame_line, run_tests, save
-from options import FLOOR, PERSON, check_floor, check_troubles
+from floors import FLOOR, PERSON
+from options import check_floor, check_troubles
 
 rng = random.Random(2)
 

@@ -1,9 +1,10 @@
 #!/usr/bin/env python3
 """Worked examples of the options that make a mask fit to drive by."""
 from driver import Bridge, frame_line, run_tests, save
+from floors import FLOOR, NO_READING, PERSON
 
 # In a picture, rows are separated by spaces. A dot is floor, P is a person, and 0 is no reading.
-DEPTHS = {".": 3000, "P": 1250, "0": 0}
+DEPTHS = {".": FLOOR, "P": PERSON, "0": NO_READING}
 
 
 def frame(picture):
@@ -11,14 +12,14 @@ def frame(picture):
     return frame_line(len(rows[0]), len(rows), [DEPTHS[cell] for cell in "".join(rows)])
 
 
-def start(floor, options):
+def bridge_over(floor, options):
     save("floor", frame(floor) * 3)
     return Bridge("floor", *options.split())
 
 
 def check(floor, options, steps, size=None):
     size = size or frame(floor).split()[0]
-    with start(floor, options) as bridge:
+    with bridge_over(floor, options) as bridge:
         for picture, mask in steps:
             bridge.expect(frame(picture), f"ok {size} {mask}")
 
@@ -56,7 +57,7 @@ def test_each_answer_starts_a_cells_hold_again():
 
 
 def test_a_rejected_frame_starts_no_hold_and_uses_none_up():
-    with start("...", "--hold 1") as bridge:
+    with bridge_over("...", "--hold 1") as bridge:
         bridge.expect(frame("P.."), "ok 3x1 80")
         bridge.expect(frame(".."), "wrong-size 3x1 e0")
         bridge.expect("3x1 3000 3000 x\n", "unreadable 3x1 e0")
@@ -111,7 +112,7 @@ def test_a_windows_rows_arent_padded():
 
 
 def test_a_window_may_be_the_whole_grid_or_its_last_cell():
-    with start(".... .... ....", "--window 4x3+0+0") as bridge:
+    with bridge_over(".... .... ....", "--window 4x3+0+0") as bridge:
         bridge.expect(frame(".... ..P. ...."), "ok 4x3 0200")
         bridge.expect(frame(".."), "wrong-size 4x3 fff0")
 
@@ -124,7 +125,7 @@ def test_a_window_may_be_the_whole_grid_or_its_last_cell():
 
 def test_frames_keep_the_cameras_size_and_are_checked_in_full():
     floor = "..... ..... ..... ....."
-    with start(floor, "--window 3x3+1+0") as bridge:
+    with bridge_over(floor, "--window 3x3+1+0") as bridge:
         bridge.expect(frame("... ... ..."), "wrong-size 3x3 ff80")
         bridge.expect("hello\n", "unreadable 3x3 ff80")
         bridge.expect(frame(floor), "ok 3x3 0000")
