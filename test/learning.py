@@ -3,7 +3,7 @@
 import random
 import statistics
 
-from driver import Bridge, frame_line, save
+from driver import Bridge, frame_line, run_tests, save
 
 # These are close enough to each other to fall on both sides of each tolerance.
 DEPTHS = [0, 1, 50, 51, 1300, 2949, 2950, 2999, 3000, 3000, 3000, 3000, 3001, 3050, 3051, 65535]
@@ -54,12 +54,22 @@ def check_that_blind_scans_free_no_cell(rng):
 
 
 rng = random.Random(1)
-for _ in range(20):
-    check_that_blind_scans_free_no_cell(rng)
 
-for _ in range(200):
-    check_floor(rng, rng.randint(1, 9), rng.randint(1, 9), rng.randint(1, 6), 10, rng.choice(TOLERANCES))
 
-# The longest sides, and a large camera whose cells don't fill their last byte.
-for width, height in [(65535, 1), (1, 65535), (1281, 721)]:
-    check_floor(rng, width, height, 3, 1, 50)
+def test_a_scan_with_no_readings_frees_no_cell():
+    for _ in range(20):
+        check_that_blind_scans_free_no_cell(rng)
+
+
+def test_any_small_floor():
+    for _ in range(200):
+        width, height, scan_count = rng.randint(1, 9), rng.randint(1, 9), rng.randint(1, 6)
+        check_floor(rng, width, height, scan_count, 10, rng.choice(TOLERANCES))
+
+
+def test_the_longest_sides_and_a_large_camera_whose_cells_dont_fill_their_last_byte():
+    for width, height in [(65535, 1), (1, 65535), (1281, 721)]:
+        check_floor(rng, width, height, 3, 1, 50)
+
+
+run_tests(globals())

@@ -41,12 +41,6 @@ def test_a_missing_file_or_a_folder_is_refused_by_name():
     expect_refused(run_on("scans"), "scans: the file can't be read")
 
 
-def test_a_background_with_no_readings_loads_and_frees_no_cell():
-    save("dark", "2x1 0 0\n" * 3)
-    masks = "1 ok 2x1 c0\n2 ok 2x1 c0\n"
-    assert run_once("--dropout", "2", "dark", frames=EMPTY_FRAME + "2x1 0 0\n") == (0, masks, "")
-
-
 def test_a_name_with_a_line_break_is_refused_for_that():
     for name in ("a\nb", "c\nd/floor"):
         save_in_folder(name)

@@ -6,8 +6,10 @@ import os
 import random
 import signal
 
-from driver import Bridge, frame_line, overwrite, save, stall_rebuilds
+from driver import Bridge, frame_line, overwrite, run_tests, save, stall_rebuilds
 from floors import FLOOR, NO_READING, PERSON
+
+LARGE_GRIDS = [(2000, 1), (1, 2000), (61, 47)]
 
 
 def around(cell):
@@ -143,13 +145,37 @@ def check_troubles(rng, has_window=False):
                 bridge.expect_eventually(plain.line(frame), plain.next_ok(frame), troubles.late)
 
 
-if __name__ == "__main__":  # windows.py imports this.
-    rng = random.Random(1)
+rng = random.Random(1)
+
+
+def test_any_options_through_crashes_and_stalls():
     for _ in range(30):
         check_troubles(rng)
 
+
+def test_any_options_on_any_floor():
     for _ in range(500):
         check_floor(rng, rng.randint(1, 12), rng.randint(1, 12), 20)
 
-    for width, height in [(2000, 1), (1, 2000), (61, 47)] * 3:
+    for width, height in LARGE_GRIDS * 3:
         check_floor(rng, width, height, 5)
+
+
+window_rng = random.Random(2)
+
+
+def test_any_window_with_any_options():
+    for _ in range(300):
+        width, height = window_rng.randint(1, 12), window_rng.randint(1, 12)
+        check_floor(window_rng, width, height, 20, has_window=True)
+
+    for width, height in LARGE_GRIDS:
+        check_floor(window_rng, width, height, 5, has_window=True)
+
+
+def test_a_window_through_crashes_and_stalls():
+    for _ in range(10):
+        check_troubles(window_rng, has_window=True)
+
+
+run_tests(globals())
