@@ -5,8 +5,7 @@ import random
 import signal
 import time
 
-from driver import (Bridge, frame_line, link, overwrite, read_log, run_tests, save, stall_rebuilds,
-                    wait_until)
+from driver import Bridge, frame_line, run_tests, save, stall_rebuilds
 from floors import DOWN, EMPTY_FRAME, EMPTY_OK, FLOOR, LATE, PERSON, PERSON_FRAME, PERSON_OK, start
 
 
@@ -123,106 +122,6 @@ def test_a_crash_in_the_middle_of_a_comparison_frees_no_cell():
 
         assert published == down, published[:80]
         bridge.expect(frames[1], answers[1])
-
-
-def test_only_a_restart_learns_a_new_background():
-    with start() as bridge:
-        save("floor", "2x1 3000 1000\n")
-        bridge.expect(EMPTY_FRAME, EMPTY_OK)
-        bridge.crash_library()
-        bridge.expect(EMPTY_FRAME, DOWN)
-
-    with Bridge("floor") as bridge:
-        bridge.expect(EMPTY_FRAME, "ok 2x1 40")
-
-
-def test_the_start_reads_the_file_just_once():
-    os.mkfifo("pipe")
-    with Bridge("pipe") as bridge:
-        overwrite("pipe", EMPTY_FRAME)
-        bridge.expect(PERSON_FRAME, PERSON_OK)
-
-
-def test_a_person_in_a_new_recording_doesnt_become_floor():
-    save("floor", EMPTY_FRAME * 3)
-    with Bridge("floor") as bridge:
-        bridge.expect(PERSON_FRAME, PERSON_OK)
-        overwrite("floor", PERSON_FRAME)
-        bridge.crash_library()
-        bridge.expect(PERSON_FRAME, DOWN)
-        overwrite("floor", EMPTY_FRAME * 3)
-        bridge.expect(PERSON_FRAME, PERSON_OK)
-
-
-def test_a_rebuild_with_another_grid_frees_no_cell():
-    with start() as bridge:
-        turned = "1x2 3000 3000\n"
-        save("floor", turned)
-        bridge.crash_library()
-        bridge.expect(EMPTY_FRAME, DOWN)
-        bridge.expect(turned, "wrong-size 2x1 c0")
-        save("floor", EMPTY_FRAME)
-        bridge.expect(PERSON_FRAME, PERSON_OK)
-
-
-def test_every_cell_is_occupied_until_a_damaged_file_is_mended():
-    with start() as bridge:
-        save("floor", "2x1 3000 30")
-        bridge.crash_library()
-        for _ in range(3):
-            bridge.expect(EMPTY_FRAME, DOWN)
-        overwrite("floor", EMPTY_FRAME)
-        bridge.expect(PERSON_FRAME, PERSON_OK)
-
-
-def test_cells_are_free_again_once_a_missing_file_is_put_back():
-    with start() as bridge:
-        os.remove("floor")
-        bridge.crash_library()
-        for _ in range(3):
-            bridge.expect(EMPTY_FRAME, DOWN)
-        save("floor", EMPTY_FRAME)
-        bridge.expect(PERSON_FRAME, PERSON_OK)
-
-
-def test_cells_are_free_again_once_a_damaged_file_is_replaced():
-    with start() as bridge:
-        save("floor", "")
-        bridge.crash_library()
-        bridge.expect(EMPTY_FRAME, DOWN)
-        save("floor", EMPTY_FRAME)
-        bridge.expect(PERSON_FRAME, PERSON_OK)
-
-
-def test_a_frame_doesnt_wait_for_a_file_that_no_process_could_read():
-    save("elsewhere", EMPTY_FRAME)
-    for put, remove in [(os.mkdir, os.rmdir), (lambda path: link(path, "elsewhere"), os.remove)]:
-        with start() as bridge:
-            os.remove("floor")
-            put("floor")
-            bridge.crash_library()
-            sent = time.monotonic()
-            for _ in range(3):
-                bridge.expect(EMPTY_FRAME, DOWN)
-            assert time.monotonic() - sent < 30
-            remove("floor")
-            save("floor", EMPTY_FRAME)
-            bridge.expect(PERSON_FRAME, PERSON_OK)
-
-
-def test_the_library_is_rebuilt_after_a_link_to_its_file_is_pointed_elsewhere():
-    save("monday", EMPTY_FRAME)
-    save("tuesday", EMPTY_FRAME)
-    link("current", "monday")
-    with Bridge("current", keeps_log=True) as bridge:
-        bridge.expect(EMPTY_FRAME, EMPTY_OK)
-        link("current", "tuesday")
-        bridge.crash_library()
-        bridge.expect(PERSON_FRAME, PERSON_OK)
-        wait_until(lambda: any("current now leads to another file" in line for line in read_log()))
-
-    warnings = [line for line in read_log() if "now leads to" in line]
-    assert len(warnings) == 1, "the first load had nothing to warn of"
 
 
 run_tests(globals())

@@ -1,14 +1,15 @@
 #!/usr/bin/env python3
-"""Names the saved file in many ways, changes the files, links and folders around it at random, and
+"""Names the saved file in many ways, changes the files, links and folders around it, and
 checks which file each rebuild reads, and that none learns a new background."""
 import itertools
 import os
 import random
 import shutil
 import tempfile
+import time
 
-from driver import Bridge, frame_line, link, save
-from floors import FLOOR, RACK
+from driver import Bridge, frame_line, link, read_log, run_tests, save, wait_until
+from floors import DOWN, EMPTY_FRAME, EMPTY_OK, FLOOR, PERSON_FRAME, PERSON_OK, RACK, start
 
 BARE_ROW = frame_line(16, 1, [FLOOR] * 16)
 ROW_DOWN = "down 16x1 ffff"
@@ -24,7 +25,7 @@ serial_numbers = itertools.count(1)
 
 
 def new_scan():
-    """Its racks spell a new number in binary, so the mask for BARE_ROW shows which scan was learned."""
+    """Its racks spell a new number in binary, so BARE_ROW's mask shows which scan was learned."""
     bits = f"{next(serial_numbers):016b}"
     return frame_line(16, 1, [RACK if bit == "1" else FLOOR for bit in bits])
 
@@ -91,9 +92,54 @@ def check_history(rng, top, folder, name):
             assert bridge.ask(BARE_ROW) == expected, history
 
 
-rng = random.Random(1)
-start = os.path.realpath(".")
-for folder, name in NAMES * 20:
-    top = tempfile.mkdtemp(dir=start)
-    os.chdir(top)
-    check_history(rng, top, folder, name.format(top=top))
+def test_any_changes_to_files_links_and_folders_under_any_name():
+    rng = random.Random(1)
+    parent = os.path.realpath(".")
+    for folder, name in NAMES * 20:
+        top = tempfile.mkdtemp(dir=parent)
+        os.chdir(top)
+        check_history(rng, top, folder, name.format(top=top))
+
+
+def test_cells_are_free_again_once_a_missing_file_is_put_back():
+    with start() as bridge:
+        os.remove("floor")
+        bridge.crash_library()
+        for _ in range(3):
+            bridge.expect(EMPTY_FRAME, DOWN)
+        save("floor", EMPTY_FRAME)
+        bridge.expect(PERSON_FRAME, PERSON_OK)
+
+
+def test_a_frame_doesnt_wait_for_a_file_that_no_process_could_read():
+    save("elsewhere", EMPTY_FRAME)
+    for put, remove in [(os.mkdir, os.rmdir), (lambda path: link(path, "elsewhere"), os.remove)]:
+        with start() as bridge:
+            os.remove("floor")
+            put("floor")
+            bridge.crash_library()
+            sent = time.monotonic()
+            for _ in range(3):
+                bridge.expect(EMPTY_FRAME, DOWN)
+            assert time.monotonic() - sent < 30
+            remove("floor")
+            save("floor", EMPTY_FRAME)
+            bridge.expect(PERSON_FRAME, PERSON_OK)
+
+
+def test_the_library_is_rebuilt_after_a_link_to_its_file_is_pointed_elsewhere():
+    save("monday", EMPTY_FRAME)
+    save("tuesday", EMPTY_FRAME)
+    link("current", "monday")
+    with Bridge("current", keeps_log=True) as bridge:
+        bridge.expect(EMPTY_FRAME, EMPTY_OK)
+        link("current", "tuesday")
+        bridge.crash_library()
+        bridge.expect(PERSON_FRAME, PERSON_OK)
+        wait_until(lambda: any("current now leads to another file" in line for line in read_log()))
+
+    warnings = [line for line in read_log() if "now leads to" in line]
+    assert len(warnings) == 1, "the first load had nothing to warn of"
+
+
+run_tests(globals())

@@ -1,5 +1,5 @@
 #!/usr/bin/env python3
-"""Starts the built program while its file is being replaced."""
+"""Checks how the built program first reads its file, even while that is being replaced."""
 import contextlib
 import os
 import random
@@ -7,7 +7,7 @@ import subprocess
 import threading
 import time
 
-from driver import Bridge, link, run_tests, save
+from driver import Bridge, link, overwrite, run_tests, save
 from floors import DOWN, EMPTY_FRAME, GOOD_RUN, PERSON_FRAME, PERSON_OK, run_on
 
 MOVED = (2, "", "floorbridge: name: the library's sandbox can't open it, as when a link is changed "
@@ -29,6 +29,13 @@ def every(interval, change):
     yield
     is_over.set()
     changer.join()
+
+
+def test_the_start_reads_the_file_just_once():
+    os.mkfifo("pipe")
+    with Bridge("pipe") as bridge:
+        overwrite("pipe", EMPTY_FRAME)
+        bridge.expect(PERSON_FRAME, PERSON_OK)
 
 
 def test_500_starts_while_an_identical_copy_is_renamed_over_the_file():

@@ -27,8 +27,8 @@ def expect_pictures(floor, options, steps, size=None):
 def expect_masks(scans, masks, tolerance=50):
     save("floor", "".join(f"{scan}\n" for scan in scans))
     with Bridge("floor", "--tolerance", str(tolerance)) as bridge:
-        for frame, expected in masks.items():
-            bridge.expect(f"{frame}\n", expected)
+        for line, expected in masks.items():
+            bridge.expect(f"{line}\n", expected)
 
 
 # Learning the background
@@ -120,12 +120,16 @@ def test_a_dropout_is_a_small_patch_with_no_person_in_it():
 
 
 def test_a_patch_with_a_cell_that_has_no_background_is_no_dropout():
-    expect_pictures("0...", "--dropout 9", [("0..0", "80"), (".0..", "c0"), ("..00", "80"), ("...P", "90")])
+    expect_pictures("0...", "--dropout 9", [
+        ("0..0", "80"), (".0..", "c0"), ("..00", "80"), ("...P", "90"),
+    ])
 
 
 def test_the_whole_grid_is_no_dropout():
     expect_pictures(".", "--dropout 1", [("0", "80")])
-    expect_pictures("... ... ...", "--dropout 9", [("000 000 000", "ff80"), ("000 000 00.", "0000")])
+    expect_pictures("... ... ...", "--dropout 9", [
+        ("000 000 000", "ff80"), ("000 000 00.", "0000"),
+    ])
 
 
 def test_a_dropout_may_have_65535_cells_and_no_more():
